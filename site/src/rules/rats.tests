@@ -1,0 +1,17 @@
+// Rats with fixed policies, for the other tests to study.
+import ./box { Choice }
+import ./study { Study, replay, trial_count }
+import ./trials { Plan }
+
+pub fn study_of(seed: u32, policy: fn(Plan) -> Choice) -> Study {
+  var week = Study(seed)
+  while not week.is_over() { week.choose(policy(week.sealed)) }
+
+  week
+}
+
+// Generated lists are mostly short, so this repeats one to fill the week.
+pub fn week_of(seed: u32, pattern: [Choice]) -> Study {
+  if pattern.is_empty() { return Study(seed) }
+  replay(seed, List.filled_by(trial_count, i => pattern[i % pattern.size]))
+}
