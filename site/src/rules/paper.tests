@@ -1,0 +1,41 @@
+import ./diary { diary_of }
+import ./rats { study_of, week_of }
+import ./study { replay }
+
+test "the tallies of a short study, worked out by hand" {
+  // Habit leads from the first nap on, so it wrongly predicts a fifth nap and then a third bell.
+  week = replay(0, [:nap, :nap, :nap, :nap, :bell, :bell, :lever])
+  first = week.trials[0].plan.prediction
+  paper = write_up(week)
+  expect paper.tallies.map(row => row.chosen) == [2, 1, 4, 0]
+  expect paper.tallies.map(row => row.correct) == [1, 0, 3, 0]
+  expect paper.tallies.map(row => row.predicted - (if row.choice == first { 1 } else { 0 }))
+    == [2, 0, 4, 0]
+  expect (paper.hits, paper.theory) == (4, :habit)
+}
+
+test "each verdict begins and ends where the page says" {
+  expect [0, 3, 4, 15, 16, 21, 22, 28].map(hits => verdict_for(hits).name).join(" ")
+    == "outwitted outwitted inconclusive inconclusive passed passed famous famous"
+}
+
+test "a rat that keeps to any one theory gets it published" (seed: u32, theory: Theory) {
+  expect write_up(study_of(seed, plan => plan.forecast(theory))).finding() == :law(theory)
+}
+
+test "a rat that always sides with the rival is found out, and wears her out" (seed: u32) {
+  week = study_of(seed, plan => plan.forecast(plan.rival))
+  expect write_up(week).hits == 0 and write_up(week).finding() == :rat_studies_back
+  expect is_worn_out(diary_of(study_of(seed, plan => if plan.prediction == :bell {
+    :lever
+  } else {
+    :bell
+  })))
+
+  expect not is_worn_out(diary_of(week_of(seed, [:nap])))
+}
+
+test "the eighth visit earns a home" {
+  expect not is_adopted(diary_of(replay(0, [:visit; 7])))
+  expect is_adopted(diary_of(replay(0, [:visit; 8])))
+}
