@@ -21,6 +21,7 @@ pub fn Plan.backers(self, choice: Choice) -> List<Theory> {
 pub data Trial { plan: Plan, choice: Choice }
 
 pub fn Trial.is_hit(self) -> Bool { @plan.prediction == @choice }
+pub fn Trial.backs_rival(self) -> Bool { @plan.forecast(@plan.rival) == @choice }
 
 // A theory scores only for what it said beforehand, and never for what it could explain afterward.
 pub fn score(theory: Theory, trials: [Trial]) -> Size {

@@ -1,0 +1,64 @@
+// Where the player is in the week. Only the choices are kept, and all else is worked out from them.
+import json { Json }
+import ./box { Choice }
+import ./days { Day, day_of }
+import ./paper { Paper, write_up }
+import ./study { Study, replay, trial_count, trials_a_day }
+
+pub type Stage = choosing | revealed | evening | published
+
+pub type Game {
+  pub readonly seed: u32,
+  pub readonly choices: List<Choice>,
+  pub readonly stage: Stage,
+}
+  claim @choices.size <= trial_count
+  claim match @stage {
+    :choosing => @choices.size < trial_count
+    :revealed => @choices.size > 0
+    :evening => @choices.size > 0 and @choices.size % trials_a_day == 0
+    :published => @choices.size == trial_count
+  }
+
+pub Game is Json
+
+pub fn Game.new(seed: u32) -> Game { Game { seed, choices: [], stage: :choosing } }
+
+// A choice counts only while the envelope is sealed.
+pub fn Game.choose(edit self, choice: Choice) {
+  claim @seed == old @seed
+  claim if old @stage == :choosing {
+    @choices == old @choices + [choice]
+  } else {
+    identical(self, old self)
+  }
+
+  if @stage != :choosing { return }
+  @choices.push(choice)
+  @stage = :revealed
+}
+
+pub fn Game.move_on(edit self) {
+  claim @seed == old @seed and @choices == old @choices
+
+  match @stage {
+    :revealed => @stage = if @choices.size % trials_a_day == 0 { :evening } else { :choosing }
+    :evening => @stage = if @choices.size == trial_count { :published } else { :choosing }
+    :choosing | :published => {}
+  }
+}
+
+// The trial that's on show, whether or not it has been played.
+pub fn Game.trial_number(self) -> Int {
+  if @stage == :choosing { @choices.size + 1 } else { @choices.size }
+}
+
+pub fn Game.day(self) -> Day { day_of(@trial_number()) }
+
+pub fn Game.study(self) -> Study { replay(@seed, @choices) }
+
+pub fn Game.paper(self) -> Paper {
+  claim every row in result.tallies { row.chosen == @choices.count(choice => choice == row.choice) }
+
+  write_up(@study())
+}

@@ -1,0 +1,30 @@
+test "a week is seven days of four trials and an evening, and then the paper" {
+  var week = Game(0)
+  for day in Day.all {
+    for _ in 0..4 {
+      expect (week.day(), week.stage) == (day, :choosing)
+      week.choose(:nap)
+      expect (week.day(), week.stage) == (day, :revealed)
+      week.move_on()
+    }
+
+    expect (week.day(), week.stage) == (day, :evening)
+    week.move_on()
+  }
+
+  expect week.stage == :published and week.choices.size == 28
+}
+
+test "a trial can't be skipped or played twice" {
+  var week = Game(0)
+  week.move_on()
+  week.choose(:bell)
+  week.choose(:lever)
+  expect week.choices == [Choice.bell] and week.trial_number() == 1
+}
+
+test "a saved game whose stage doesn't fit its choices is refused" {
+  saved = json.encode(Game(7))
+  expect json.try_decode<Game>(saved) == some(Game(7))
+  expect json.try_decode<Game>(saved.replace("choosing", "revealed")) is none
+}
