@@ -28,6 +28,12 @@ h1, h2, h3, p, figure { margin: 0; }
 .lab { display: grid; grid-template-columns: minmax(0, 1fr) 372px; gap: 18px; align-items: start; }
 .bench { display: grid; gap: 10px; outline: none; }
 
+.drawing {
+  display: block; width: 100%; height: auto; fill: var(--ink);
+  stroke: var(--ink); stroke-width: 2.2; stroke-linecap: round; stroke-linejoin: round;
+}
+.drawing text { stroke: none; }
+
 .theory-stomach { --theory: #85552a; }
 .theory-habit { --theory: #1f6f6b; }
 .theory-boredom { --theory: #6a4bb0; }

@@ -15,3 +15,11 @@ test "the envelope opens only once the rat has chosen" {
   tab.click("Take a nap")
   expect tab.texts(css(".slip")) == ["Nap"] and tab.is_visible("She wrote “Nap”. She was right!")
 }
+
+test "the rat runs to what was chosen, and back for the next trial" {
+  tab = open_tab("/")
+  tab.click("Press the lever")
+  expect tab.count(css(".at-lever")) == 1 and tab.count(css(".lever.pressed")) == 1
+  tab.click("Next trial")
+  expect tab.count(css(".at-start")) == 1 and tab.count(css(".lever.pressed")) == 0
+}
