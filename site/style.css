@@ -16,8 +16,9 @@
   --font-size: 15px;
 }
 
-body { background: var(--desk); }
+html, body, .page { background: var(--desk); }
 h1, h2, h3, p, figure { margin: 0; }
+h2, h3 { font-family: var(--serif); font-weight: 700; letter-spacing: 0; }
 
 /* On a short window the page narrows, so that the picture leaves room for the choices. */
 .page {

@@ -23,3 +23,18 @@ test "the rat runs to what was chosen, and back for the next trial" {
   tab.click("Next trial")
   expect tab.count(css(".at-start")) == 1 and tab.count(css(".lever.pressed")) == 0
 }
+
+test "her face, her words and her chalkboard follow the trials" {
+  tab = open_tab("/")
+  expect tab.texts(css(".chalk text")) == ["Stomach", "raisin ⇒ rat", "no data yet!"]
+  expect tab.attribute(css(".ines"), "data-mood") == "hopeful"
+  tab.click("Take a nap")
+  expect tab.texts(css(".chalk text")) == ["Habit", "next = last", "Ines 0, Rat 1"]
+  expect tab.attribute(css(".ines"), "data-mood") == "worried"
+  expect tab.has_text(css(".remark"), "You have a routine!")
+
+  // She rebuilds the box between trials.
+  expect tab.count(css(".decor.theory-stomach")) == 1
+  tab.click("Next trial")
+  expect tab.count(css(".decor.theory-habit")) == 1
+}

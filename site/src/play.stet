@@ -2,12 +2,15 @@
 import ./rules/box { Choice }
 import ./rules/diary { Entry, diary_of }
 import ./rules/game { Game }
+import ./rules/mood { Spirits, first_spirits, mood_at }
 import ./rules/trials { Plan }
 
 pub var current = Game(fresh_seed())
 
 pub live week = @current.study()
 pub live entries = diary_of(@week)
+pub live spirits: Spirits = @entries.last()?.spirits else first_spirits
+pub live feeling = mood_at(@spirits)
 
 // The trial that has just been played, until the next one is set up.
 pub live outcome: Entry? = if @current.stage == :choosing { none } else { @entries.last() }
