@@ -25,7 +25,6 @@ h2, h3 { font-family: var(--serif); font-weight: 700; letter-spacing: 0; }
   max-width: clamp(1060px, 210dvh - 330px, 1480px);
   margin-inline: auto; padding: 10px 20px 20px;
 }
-.masthead { color: var(--chalk); }
 .lab { display: grid; grid-template-columns: minmax(0, 1fr) 372px; gap: 18px; align-items: start; }
 .bench { display: grid; gap: 10px; outline: none; }
 

@@ -1,11 +1,13 @@
 // A game in which the player is a laboratory rat, and a student tries to predict it.
+import widgets/dialog
 import ./views/choices { Choices }
 import ./views/envelope { Envelope }
+import ./views/masthead { Masthead }
 import ./views/scene { Scene }
 
 view Page() {
   <div class="page light">
-    <header class="masthead"><h1>"The Rat Studies Back"</h1></header>
+    <Masthead/>
     <main class="lab">
       <div class="bench" tabindex="-1">
         <Scene/>
@@ -13,5 +15,6 @@ view Page() {
         <Choices/>
       </div>
     </main>
+    <dialog.ConfirmDialog/>
   </div>
 }

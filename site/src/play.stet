@@ -1,12 +1,15 @@
 // The game that's being played, and all that the views derive from it.
+import storage
 import ./rules/box { Choice }
 import ./rules/diary { Entry, diary_of }
 import ./rules/game { Game }
 import ./rules/mood { Spirits, first_spirits, mood_at }
 import ./rules/trials { Plan }
 
-pub var current = Game(fresh_seed())
+var first_game = fresh_game()
+live saved = storage.slot("week", @first_game)
 
+pub live current = @saved.value
 pub live week = @current.study()
 pub live entries = diary_of(@week)
 pub live spirits: Spirits = @entries.last()?.spirits else first_spirits
@@ -18,7 +21,22 @@ pub live outcome: Entry? = if @current.stage == :choosing { none } else { @entri
 // The plan of the trial that's on show.
 pub live plan: Plan = @outcome?.trial.plan else @week.sealed
 
-fn fresh_seed() -> u32 { u32.wrap(Random.below(1 << 32)) }
+// Without this, a reload before the first choice would seal a different envelope.
+task save_first_game {
+  if @saved.found is none { @saved.set(@first_game) }
+}
 
-pub fn choose(choice: Choice) { @current.choose(choice) }
-pub fn move_on() { @current.move_on() }
+fn fresh_game() -> Game { Game(u32.wrap(Random.below(1 << 32))) }
+
+pub fn start_over() { @saved.set(fresh_game()) }
+
+// If another tab has just moved on, a move here is dropped, since it answers a different trial.
+pub fn choose(choice: Choice) {
+  seen = @current
+  @saved.change(it => if it == seen { it.choose(choice) })
+}
+
+pub fn move_on() {
+  seen = @current
+  @saved.change(it => if it == seen { it.move_on() })
+}

@@ -1,0 +1,37 @@
+// The title, and the buttons that aren't part of a trial.
+import icons { Icon }
+import widgets/dialog
+import ../play
+
+action start_over() {
+  skip if running
+
+  has_progress = play.current.stage != :published and not play.entries.is_empty()
+  if has_progress {
+    detail = "This week’s trials will be lost."
+    if not await dialog.confirm(
+      "Start a new week?",
+      detail: detail,
+      accept: "Start over",
+      is_destructive: true,
+    ) {
+      return
+    }
+  }
+
+  play.start_over()
+}
+
+pub view Masthead() {
+  <header>
+    <hgroup>
+      <h1>"The Rat Studies Back"</h1>
+      <p>"You’re the rat. She’s predicting you. Be as predictable as it suits you."</p>
+    </hgroup>
+    <div class="tools">
+      <button class="ghost small" on.click={start_over()}>
+        <Icon name={icons.rotate_ccw}/>"New week"
+      </button>
+    </div>
+  </header>
+}
