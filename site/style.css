@@ -26,7 +26,7 @@ h2, h3 { font-family: var(--serif); font-weight: 700; letter-spacing: 0; }
   margin-inline: auto; padding: 10px 20px 20px;
 }
 .lab { display: grid; grid-template-columns: minmax(0, 1fr) 372px; gap: 18px; align-items: start; }
-.bench { display: grid; gap: 10px; outline: none; }
+.bench, .desk { display: grid; gap: 10px; outline: none; }
 
 .drawing {
   display: block; width: 100%; height: auto; fill: var(--ink);

@@ -3,6 +3,7 @@ import widgets/dialog
 import ./views/choices { Choices }
 import ./views/envelope { Envelope }
 import ./views/masthead { Masthead }
+import ./views/notebook { Notebook }
 import ./views/scene { Scene }
 
 view Page() {
@@ -14,6 +15,9 @@ view Page() {
         <Envelope/>
         <Choices/>
       </div>
+      <aside class="desk">
+        <Notebook/>
+      </aside>
     </main>
     <dialog.ConfirmDialog/>
   </div>

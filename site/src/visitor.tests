@@ -21,3 +21,16 @@ pub fn open_game(choices: [Choice], stage: Stage = :choosing) -> BrowserTab {
   tab.visit("/")
   tab
 }
+
+// Two days whose figures the tests have worked out by hand, from these setups:
+//
+//   trial  raisin  lamp   humming  favorite  prediction  choice
+//   1      bell    amber  yes      Stomach   bell        bell
+//   2      visit   amber  no       Stomach   visit       lever
+//   3      lever   amber  no       Boredom   nap         lever
+//   4      bell    blue   yes      Boredom   nap         visit
+//   5      bell    amber  yes      Boredom   nap         nap
+//   6      lever   amber  no       Boredom   bell        bell
+//   7      nap     blue   no       Boredom   lever       lever
+//   8      nap     blue   no       Boredom   visit       bell
+pub const two_days: List<Choice> = [:bell, :lever, :lever, :visit, :nap, :bell, :lever, :bell]
