@@ -1,8 +1,8 @@
 .choices { display: grid; grid-template-columns: repeat(4, 1fr); gap: 10px; }
 
 .choice {
-  display: flex; flex-direction: column; align-items: stretch; justify-content: start; gap: 6px;
-  min-width: 0; padding: 12px; border-radius: 12px; text-align: start;
+  position: relative; display: flex; flex-direction: column; align-items: stretch; justify-content: start; gap: 1px;
+  min-width: 0; padding: 12px 10px 8px; border-radius: 12px; text-align: start;
   background: var(--paper); color: var(--ink); box-shadow: 0 4px 0 #b3a483;
   transition: translate .12s, box-shadow .12s, opacity .2s, background .12s;
 }
@@ -11,6 +11,15 @@
 .choice.chosen { opacity: 1; translate: 0 4px; box-shadow: 0 0 0 3px var(--gold); }
 
 .action { display: flex; align-items: center; gap: 7px; font-weight: 700; }
+.temptation { color: var(--faint); font: italic .95rem/1.2 var(--serif); }
+
+.hint { display: flex; flex-wrap: wrap; align-content: start; gap: 3px; min-height: 44px; padding-top: 5px; font-size: .8rem; }
+.hint:empty { min-height: 0; }
+.unexpected { color: var(--faint); }
+.reward {
+  position: absolute; top: -7px; right: 8px; padding: 0 8px; border-radius: 99px;
+  background: var(--gold); font-weight: 700;
+}
 
 @media (max-width: 640px) {
   .choices { grid-template-columns: 1fr 1fr; }

@@ -1,7 +1,12 @@
 // The four things that the rat can do.
 import ../play
+import ../preferences
 import ../rules/box { Choice }
-import ./symbols { ChoiceIcon }
+import ../rules/diary { visits_in }
+import ../rules/treats { meal_for }
+import ../rules/trials { Trial }
+import ../story/temptations { temptation }
+import ./symbols { ChoiceIcon, TheoryTag }
 
 pub table label(choice: Choice) -> Str {
   :bell  => "Ring the bell"
@@ -11,17 +16,36 @@ pub table label(choice: Choice) -> Str {
 }
 
 pub view Choices() {
+  live earlier_visits = visits_in(play.entries[..play.current.trial_number() - 1])
+
   <div class="choices" role="group" aria-label="Your move">
     for choice in Choice.all {
       <button
         class="plain choice"
         class.chosen={play.outcome?.trial.choice == some(choice)}
         aria-label={label(choice)}
+        aria-describedby="hint-{choice.name}"
         disabled={play.outcome is not none}
         on.click={play.choose(choice)}
       >
         <span class="action"><ChoiceIcon choice={choice}/>{label(choice)}</span>
+        <small class="temptation">{temptation(choice, @earlier_visits)}</small>
+        <span class="hint" id="hint-{choice.name}">
+          if preferences.shows_hints { <Hint choice={choice}/> }
+        </span>
       </button>
     }
   </div>
+}
+
+// A hint shows nothing that a careful rat couldn't work out from the notebook and the box.
+view Hint(choice: Choice) {
+  live nibbles = meal_for(Trial { plan: play.plan, choice }, play.feeling).nibbles()
+  live backers = play.plan.backers(choice)
+
+  for theory in @backers { <TheoryTag theory={theory}/> }
+  if @backers.is_empty() { <span class="unexpected">"No theory expects this"</span> }
+  if play.outcome is none and @nibbles > 0 {
+    <span class="reward">"+{@nibbles.with_noun("nibble", "nibbles")}"</span>
+  }
 }

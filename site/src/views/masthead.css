@@ -6,6 +6,7 @@ hgroup { display: block; }
 h1 { font-size: 1.9rem; line-height: 1.1; letter-spacing: 0; }
 p { color: #b5ccc4; font-size: .92rem; }
 
-.tools { display: flex; flex-wrap: wrap; gap: 2px; }
+.tools { --primary: #4fa596; display: flex; flex-wrap: wrap; align-items: center; gap: 2px; }
+.tools label { margin-inline-end: 12px; color: var(--chalk); font-size: .88rem; }
 .tools button { color: var(--chalk); outline-color: var(--gold); }
 .tools button:hover { background: #ffffff22; }

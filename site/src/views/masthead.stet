@@ -2,6 +2,7 @@
 import icons { Icon }
 import widgets/dialog
 import ../play
+import ../preferences
 
 action start_over() {
   skip if running
@@ -29,6 +30,15 @@ pub view Masthead() {
       <p>"You’re the rat. She’s predicting you. Be as predictable as it suits you."</p>
     </hgroup>
     <div class="tools">
+      <label>
+        <input
+          type="checkbox"
+          role="switch"
+          checked={preferences.shows_hints}
+          on.change={preferences.set_hints(checked)}
+        />
+        "Hints"
+      </label>
       <button class="ghost small" on.click={start_over()}>
         <Icon name={icons.rotate_ccw}/>"New week"
       </button>
