@@ -5,6 +5,7 @@ import ./views/envelope { Envelope }
 import ./views/masthead { Masthead }
 import ./views/notebook { Notebook }
 import ./views/scene { Scene }
+import ./views/vitals { Vitals }
 
 view Page() {
   <div class="page light">
@@ -16,6 +17,7 @@ view Page() {
         <Choices/>
       </div>
       <aside class="desk">
+        <Vitals/>
         <Notebook/>
       </aside>
     </main>

@@ -21,6 +21,7 @@ pub view Apparatus(plan: Plan, choice: Choice?) {
   </g>
   <g
     class="raisin"
+    class.eaten={choice == some(plan.setup.raisin)}
     data-place={plan.setup.raisin.name}
     transform="translate({raisin_x(plan.setup.raisin)} {floor})"
   >

@@ -1,5 +1,6 @@
 // The laboratory, as the rat finds it.
 import ../art/apparatus { Apparatus }
+import ../art/food { Helpings }
 import ../art/ines { Ines }
 import ../art/room { Chalkboard, Humming, LabWindow, Worktop }
 import ../play
@@ -23,6 +24,7 @@ pub view Scene() {
       <Apparatus plan={play.plan} choice={play.outcome?.trial.choice}/>
       <g transform="translate(782 168)"><Ines feeling={play.feeling} pose={:working}/></g>
       <Worktop/>
+      if play.outcome is some(entry) { <Helpings meal={entry.meal}/> }
       if play.plan.setup.is_humming { <Humming/> }
     </svg>
     <Remark/>

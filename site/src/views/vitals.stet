@@ -1,0 +1,57 @@
+// How the two of them are doing: her mood, her thesis and the rat's stomach.
+import ../play
+import ../rules/diary { hits_in, nibbles_in, visits_in }
+import ../rules/mood { Mood, top_spirits }
+import ../rules/paper { hits_for_fame, hits_to_pass, visits_to_be_adopted }
+import ../rules/study { trial_count }
+
+pub view Vitals() {
+  live hits = hits_in(play.entries)
+  live visits = visits_in(play.entries)
+
+  <dl class="vitals">
+    <div id="mood">
+      <dt>"Her mood"</dt>
+      <dd class="figure">{play.feeling.name}</dd>
+      <dd><Gauge value={play.spirits} top={top_spirits}/>{generosity(play.feeling)}</dd>
+    </div>
+    <div id="thesis">
+      <dt>"Her thesis"</dt>
+      <dd class="figure">"{@hits} right"</dd>
+      <dd>
+        <Gauge value={@hits} top={hits_for_fame}/>{outlook(@hits, trial_count - play.entries.size)}
+      </dd>
+    </div>
+    <div id="rat">
+      <dt>"You"</dt>
+      <dd class="figure">{nibbles_in(play.entries).with_noun("nibble", "nibbles")}</dd>
+      <dd>
+        <Gauge value={@visits} top={visits_to_be_adopted}/>
+        if @visits < visits_to_be_adopted {
+          "{@visits} of {visits_to_be_adopted} visits"
+        } else {
+          "she’s keeping you"
+        }
+      </dd>
+    </div>
+  </dl>
+}
+
+view Gauge(value: Int, top: Int) {
+  <span class="gauge"><span style.width="{min(value, top) * 100 / top}%"></span></span>
+}
+
+fn generosity(feeling: Mood) -> Text {
+  if feeling.helpings == 0 { "forgets treats" } else { "treats ×{feeling.helpings}" }
+}
+
+fn outlook(hits: Int, trials_left: Int) -> Text {
+  if hits >= hits_for_fame { return "fame awaits" }
+  if hits + trials_left < hits_to_pass { return "past rescue" }
+  if hits < hits_to_pass { return "{hits_to_pass - hits} more to pass" }
+  if hits + trials_left < hits_for_fame {
+    "she’ll pass"
+  } else {
+    "{hits_for_fame - hits} more for fame"
+  }
+}

@@ -1,0 +1,32 @@
+import test_tabs { css }
+import ../visitor { open_game, two_days }
+
+test "the figures after two days" with test_tabs {
+  tab = open_game(two_days)
+  expect tab.texts(css("#mood dd")) == ["hopeful", "treats ×1"]
+  expect tab.texts(css("#thesis dd")) == ["4 right", "12 more to pass"]
+
+  // That's a pellet, two raisins and four helpings of banana.
+  expect tab.texts(css("#rat dd")) == ["15 nibbles", "1 of 8 visits"]
+}
+
+test "a meal is drawn, described and added up" with test_tabs {
+  tab = open_game([])
+  tab.click("Ring the bell")
+  expect tab.texts(css(".meal")) == ["You get 1 helping of dry pellet and the raisin: +2 nibbles."]
+  expect tab.attribute(css(".helping"), "data-treat") == "pellet" and tab.count(css(".eaten")) == 1
+  expect tab.texts(css("#rat .figure")) == ["2 nibbles"]
+}
+
+test "a smug student forgets the treat" with test_tabs {
+  tab = open_game([:nap; 9])
+  expect tab.texts(css("#mood dd")) == ["smug", "forgets treats"]
+  tab.click("Take a nap")
+  expect tab.has_text(css(".meal"), "forgets your treat") and tab.count(css(".helping")) == 0
+}
+
+test "the outlook offers only what can still be reached" {
+  expect outlook(10, 6) == "6 more to pass" and outlook(10, 5) == "past rescue"
+  expect outlook(16, 6) == "6 more for fame" and outlook(16, 5) == "she’ll pass"
+  expect outlook(22, 0) == "fame awaits"
+}
