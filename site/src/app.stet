@@ -5,6 +5,7 @@ import ./views/envelope { Envelope }
 import ./views/masthead { Masthead }
 import ./views/notebook { Notebook }
 import ./views/scene { Scene }
+import ./views/schemes { Scheme }
 import ./views/vitals { Vitals }
 
 view Page() {
@@ -17,6 +18,7 @@ view Page() {
         <Choices/>
       </div>
       <aside class="desk">
+        <Scheme/>
         <Vitals/>
         <Notebook/>
       </aside>

@@ -3,6 +3,7 @@ import icons { Icon }
 import widgets/dialog
 import ../play
 import ../preferences
+import ./schemes { Week }
 
 action start_over() {
   skip if running
@@ -29,6 +30,7 @@ pub view Masthead() {
       <h1>"The Rat Studies Back"</h1>
       <p>"You’re the rat. She’s predicting you. Be as predictable as it suits you."</p>
     </hgroup>
+    <Week/>
     <div class="tools">
       <label>
         <input

@@ -2,7 +2,7 @@
 import ../art/apparatus { Apparatus }
 import ../art/food { Helpings }
 import ../art/ines { Ines }
-import ../art/room { Chalkboard, Humming, LabWindow, Worktop }
+import ../art/room { Chalkboard, Humming, LabWindow, Professor, Worktop }
 import ../play
 import ../rules/diary { hits_in }
 import ../story/remarks
@@ -16,6 +16,7 @@ pub view Scene() {
       aria-label="Ines, looking {play.feeling.name}, watches you in a box with a bell, a lever and a bed"
     >
       <LabWindow is_night={false}/>
+      if play.current.day() is :wednesday | :sunday { <Professor/> }
       <Chalkboard
         theory={play.week.sealed.favorite}
         hits={hits_in(play.entries)}
