@@ -1,7 +1,9 @@
 // A game in which the player is a laboratory rat, and a student tries to predict it.
 import widgets/dialog
+import ./play
 import ./views/choices { Choices }
 import ./views/envelope { Envelope }
+import ./views/evening { Evening }
 import ./views/masthead { Masthead }
 import ./views/notebook { Notebook }
 import ./views/scene { Scene }
@@ -13,9 +15,13 @@ view Page() {
     <Masthead/>
     <main class="lab">
       <div class="bench" tabindex="-1">
-        <Scene/>
-        <Envelope/>
-        <Choices/>
+        if play.current.stage == :evening {
+          <Evening/>
+        } else {
+          <Scene/>
+          <Envelope/>
+          <Choices/>
+        }
       </div>
       <aside class="desk">
         <Scheme/>

@@ -37,5 +37,4 @@ h2 { font-size: 1.15rem; }
   .trial { flex-wrap: wrap; gap: 10px 12px; min-height: 150px; padding: 10px 12px; font-size: .9rem; }
   .envelope { zoom: .7; }
   h2 { font-size: 1rem; }
-  button { width: 100%; }
 }

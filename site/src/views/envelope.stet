@@ -3,6 +3,7 @@ import ../play
 import ../rules/diary { Entry }
 import ../rules/study { trial_count, trials_a_day }
 import ../rules/trials { Plan }
+import ./onward { Onward }
 import ./symbols { ChoiceIcon, TheoryTag }
 
 pub view Envelope() {
@@ -25,9 +26,9 @@ pub view Envelope() {
       }
     </div>
     if play.outcome is not none {
-      <button class="primary" autofocus on.click={play.move_on()}>
+      <Onward>
         if @number % trials_a_day == 0 { "End the day" } else { "Next trial" }
-      </button>
+      </Onward>
     }
   </section>
 }

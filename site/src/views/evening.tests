@@ -1,0 +1,45 @@
+import test_tabs { css }
+import ../visitor { open_game, two_days }
+
+with test_tabs
+
+test "her call follows the day's results, her favorite theory and her mood" {
+  tab = open_game(two_days[..3])
+  tab.click("Visit Ines")
+  tab.click("End the day")
+  expect tab.texts(css(".call span")) == [
+    "So? How is the mouse?",
+    "One out of four. I think he gets bored.",
+    "He lives in a box, Ines.",
+    "I’m fine. I’m only a bit tired.",
+    "That’s your worried voice. I’m sending soup.",
+  ]
+  tab.click("Sleep until Tuesday")
+  expect tab.is_visible("Trial 5 of 28. Her prediction is sealed.")
+}
+
+test "a theory that lasts gets its next episode" {
+  tab = open_game(two_days, stage: :evening)
+  expect tab.is_visible("Three out of four! He needs variety. I made him bunting.")
+}
+
+test "she takes back a theory that has been overtaken" {
+  tab = open_game(two_days[..4] + [:visit, :visit, :visit, :visit], stage: :evening)
+  expect tab.has_text(
+    css(".call"),
+    "Forget the Boredom idea. I think he just does the same thing again.",
+  )
+}
+
+test "a double click on the evening's button makes no choice in the morning" {
+  tab = open_game(two_days, stage: :evening)
+  tab.resize(1280, 800)
+  button = tab.bounding_box("Sleep until Wednesday")
+  tab.double_click("Sleep until Wednesday")
+  expect tab.is_visible("Trial 9 of 28. Her prediction is sealed.")
+
+  // The second click did land on a choice.
+  choice = tab.bounding_box("Visit Ines")
+  expect choice.x < button.x + button.width / 2.0 < choice.x + choice.width
+  expect choice.y < button.y + button.height / 2.0 < choice.y + choice.height
+}
