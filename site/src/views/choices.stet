@@ -15,7 +15,6 @@ pub table label(choice: Choice) -> Str {
   :visit => "Visit Ines"
 }
 
-// A double click on the evening's button mustn't also make the morning's first choice.
 pub view Choices() {
   live earlier_visits = visits_in(play.entries[..play.current.trial_number() - 1])
 
@@ -27,7 +26,7 @@ pub view Choices() {
         aria-label={label(choice)}
         aria-describedby="hint-{choice.name}"
         disabled={play.outcome is not none}
-        on.click={if event.click_count < 2 { play.choose(choice) }}
+        on.click={play.choose(choice)}
       >
         <span class="action"><ChoiceIcon choice={choice}/>{label(choice)}</span>
         <small class="temptation">{temptation(choice, @earlier_visits)}</small>
