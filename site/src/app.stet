@@ -4,6 +4,7 @@ import ./play
 import ./views/choices { Choices }
 import ./views/envelope { Envelope }
 import ./views/evening { Evening }
+import ./views/journal { Journal }
 import ./views/masthead { Masthead }
 import ./views/notebook { Notebook }
 import ./views/scene { Scene }
@@ -14,21 +15,31 @@ view Page() {
   <div class="page light">
     <Masthead/>
     <main class="lab">
-      <div class="bench" tabindex="-1">
-        if play.current.stage == :evening {
-          <Evening/>
-        } else {
-          <Scene/>
-          <Envelope/>
-          <Choices/>
-        }
-      </div>
-      <aside class="desk">
-        <Scheme/>
-        <Vitals/>
-        <Notebook/>
-      </aside>
+      if play.current.stage == :published { <Ending/> } else { <Laboratory/> }
     </main>
     <dialog.ConfirmDialog/>
   </div>
+}
+
+view Laboratory() {
+  <div class="bench" tabindex="-1">
+    if play.current.stage == :evening {
+      <Evening/>
+    } else {
+      <Scene/>
+      <Envelope/>
+      <Choices/>
+    }
+  </div>
+  <aside class="desk">
+    <Scheme/>
+    <Vitals/>
+    <Notebook/>
+  </aside>
+}
+
+view Ending() {
+  live paper = play.current.paper()
+
+  <Journal paper={@paper}/>
 }

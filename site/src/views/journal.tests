@@ -1,0 +1,42 @@
+import test_tabs { BrowserTab, css }
+import ../visitor { open_game, two_days }
+import ./choices { label }
+
+with test_tabs
+
+fn column(tab: BrowserTab, number: Int) -> List<Text> {
+  tab.texts(css(".tallies tbody tr > :nth-child({number})"))
+}
+
+test "the paper's counts are those of the buttons pressed and the envelopes opened" {
+  tab = open_game([])
+  var seen = List<(Text, Text)>()
+  for i in 0..28 {
+    choice = two_days[i % 8]
+    tab.click(label(choice))
+    seen.push((choice.noun, tab.texts(css(".slip"))[0]))
+    tab.click(css(".onward"))
+    if i % 4 == 3 { tab.click(css(".onward")) }
+  }
+
+  nouns: List<Text> = ["Bell", "Lever", "Nap", "Visit"]
+  expect column(tab, 1) == nouns
+  expect column(tab, 2) == ["10", "11", "3", "4"]
+  expect column(tab, 3) == nouns.map(noun => "{seen.count(((_, slip)) => slip == noun)}")
+  expect column(tab, 4)
+    == nouns.map(noun => "{seen.count(((made, slip)) => made == noun and slip == noun)}")
+  hits = seen.count(((made, slip)) => made == slip)
+  expect tab.has_text(css(".abstract"), "correct in {hits} of them")
+  expect tab.is_focused(css(".journal h2"))
+}
+
+test "a week of naps makes her famous for Habit" {
+  tab = open_game([:nap; 28], stage: :published)
+  expect tab.is_visible("Proceedings of the Very Royal Society")
+  expect tab.texts(css(".journal h2")) == ["Same Again: Inertia in a Small Commuter"]
+  expect tab.has_text(css(".abstract"), "made 28 choices")
+    and tab.has_text(css(".abstract"), "correct in 27 of")
+  expect tab.has_text(css(".results"), "was Habit, with 28 right")
+  expect tab.has_text(css(".results"), "changed her mind 1 time.")
+  expect column(tab, 4) == ["0", "0", "27", "0"]
+}
