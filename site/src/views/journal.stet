@@ -3,7 +3,8 @@ import ../play
 import ../rules/diary { nibbles_in }
 import ../rules/paper { Paper, is_adopted }
 import ../story/article
-import ./tables { TallyTable }
+import ./figures { ChoiceChart, RaceChart }
+import ./tables { TallyTable, TrialTable }
 
 pub view Journal(paper: Paper) {
   live changes_of_mind = play.entries.count(entry => entry.changed_her_mind())
@@ -27,6 +28,14 @@ pub view Journal(paper: Paper) {
         <figcaption><b>"Table 1. "</b>"What he did, and what I said that he would."</figcaption>
       </figure>
     </div>
+    <figure>
+      <ChoiceChart trials={play.week.trials}/>
+      <figcaption><b>"Figure 1. "</b>"Rings are my predictions. Dots are the rat."</figcaption>
+    </figure>
+    <figure>
+      <RaceChart trials={play.week.trials}/>
+      <figcaption><b>"Figure 2. "</b>"How many trials each theory had got right."</figcaption>
+    </figure>
     <div class="spread">
       <div>
         <h3>"Discussion"</h3>
@@ -38,5 +47,9 @@ pub view Journal(paper: Paper) {
         <p class="review">"Reviewer 2: {article.review(paper.verdict())}"</p>
       </div>
     </div>
+    <details>
+      <summary>"Appendix: every trial"</summary>
+      <TrialTable entries={play.entries}/>
+    </details>
   </article>
 }

@@ -1,6 +1,7 @@
 // The paper's tables.
 import fields
 import extra/data_table
+import ../rules/diary { Entry }
 import ../rules/paper { Tally }
 
 data TallyRow { choice: Text, chosen: Int, predicted: Int, correct: Int }
@@ -25,4 +26,33 @@ pub view TallyTable(tallies: [Tally]) {
   live table = data_table.table(tallies.map(tally_row), row => row.choice, @columns)
 
   <data_table.Table table={@table} label="Choices and predictions" cards={false}/>
+}
+
+data TrialRow { number: Int, setup: Text, contest: Text, predicted: Text, chosen: Text }
+TrialRow is fields.Fields
+
+fn trial_row(entry: Entry) -> TrialRow {
+  plan = entry.trial.plan
+  sound = if plan.setup.is_humming { "humming" } else { "silent" }
+  TrialRow {
+    number: entry.number,
+    setup: "{plan.setup.raisin.noun}, {plan.setup.lamp.name}, {sound}",
+    contest: "{plan.favorite.title} v. {plan.rival.title}",
+    predicted: plan.prediction.noun,
+    chosen: entry.trial.choice.noun,
+  }
+}
+
+pub view TrialTable(entries: [Entry]) {
+  live columns = [
+    data_table.column("number", "Trial", numeric: true),
+    data_table.column("setup", "Raisin, lamp, Ines"),
+    data_table.column("contest", "Favorite v. rival"),
+    data_table.column("predicted", "Predicted"),
+    data_table.column("chosen", "Chosen"),
+  ]
+  live table =
+    data_table.table(entries.map(trial_row), row => "{row.number}", @columns, is_paged: false)
+
+  <data_table.Table table={@table} label="Every trial" cards={false} style.max-height="70vh"/>
 }

@@ -1,0 +1,40 @@
+import test_tabs { css }
+import ../visitor { open_game, two_days }
+
+with test_tabs
+
+// After the two worked days, Habit is right about every nap but the first, and so ends on 20.
+const week: List<Choice> = two_days + List.filled(20, Choice.nap)
+
+test "the first chart has each choice and each prediction in its row" {
+  tab = open_game(week, stage: :published)
+  (bell, lever, nap, visit) = (13, 39, 65, 91)
+  for i, y in [bell, lever, lever, visit, nap, bell, lever, bell] {
+    expect tab.attribute(css(".chosen[cx='{60 + 20 * i}']"), "cy") == "{y}"
+  }
+
+  for i, y in [bell, visit, nap, nap, nap, bell, lever, visit] {
+    expect tab.attribute(css(".predicted[cx='{60 + 20 * i}']"), "cy") == "{y}"
+  }
+
+  expect tab.count(css(".chosen")) == 28 and tab.count(css(".chosen[cy='{nap}']")) == 21
+}
+
+test "the second chart has each theory's running score" {
+  tab = open_game(week, stage: :published)
+  expect tab.texts(css(".tick")) == ["0", "5", "10", "15", "20"]
+  expect tab.texts(css(".legend b"))[1..3] == ["20", "5"]
+  habit = tab.attribute(css("polyline.theory-habit"), "points") else ""
+  expect habit.starts_with("50,178 70,178 90,178 110,170 130,170")
+    and habit.ends_with("590,19 610,10")
+  boredom = tab.attribute(css("polyline.theory-boredom"), "points") else ""
+  expect boredom.starts_with("50,178 70,170 90,162 110,162") and boredom.ends_with("610,136")
+}
+
+test "the appendix lists the trials" {
+  tab = open_game(week, stage: :published)
+  tab.click("Appendix: every trial")
+  cells = tab.texts(css("details tbody tr > *")).filter(cell => not cell.is_empty())
+  expect cells[..5] == ["1", "Bell, amber, humming", "Stomach v. Habit", "Bell", "Bell"]
+  expect cells[15..20] == ["4", "Bell, blue, humming", "Boredom v. Stomach", "Nap", "Visit"]
+}
