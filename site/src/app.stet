@@ -3,6 +3,7 @@ import widgets/dialog
 import ./play
 import ./views/choices { Choices }
 import ./views/envelope { Envelope }
+import ./views/epilogue { Epilogue }
 import ./views/evening { Evening }
 import ./views/journal { Journal }
 import ./views/masthead { Masthead }
@@ -42,4 +43,5 @@ view Ending() {
   live paper = play.current.paper()
 
   <Journal paper={@paper}/>
+  <aside class="desk"><Epilogue paper={@paper}/></aside>
 }

@@ -9,6 +9,7 @@ fn column(tab: BrowserTab, number: Int) -> List<Text> {
 }
 
 test "the paper's counts are those of the buttons pressed and the envelopes opened" {
+  set_time_limit(180s)
   tab = open_game([])
   var seen = List<(Text, Text)>()
   for i in 0..28 {

@@ -1,0 +1,15 @@
+// What the player has achieved over all of their weeks.
+import json { Json }
+import ./paper { Finding }
+
+pub data Shelf { findings: List<Finding> = [], most_nibbles: Int = 0 }
+pub Shelf is Json
+
+// Adding the same week again changes nothing, so an ending can be reloaded.
+pub fn Shelf.add(edit self, finding: Finding, nibbles: Int) {
+  claim @findings.has(finding)
+  claim every earlier in old @findings { @findings.has(earlier) }
+
+  if not @findings.has(finding) { @findings.push(finding) }
+  @most_nibbles = max(@most_nibbles, nibbles)
+}

@@ -1,0 +1,43 @@
+import test_tabs { css }
+import ../rules/rats { study_of }
+import ../rules/study { Study }
+import ../rules/box { Choice }
+import ../visitor { open_game, seed }
+
+with test_tabs
+
+fn choices_in(week: Study) -> List<Choice> { week.trials.map(trial => trial.choice) }
+
+test "an honest raisin chaser makes her career, and stays thin" {
+  tab = open_game(choices_in(study_of(seed, plan => plan.setup.raisin)), stage: :published)
+  expect tab.has_text(css(".afterward"), "a lab of her own") and tab.count(css(".cap")) == 1
+  expect tab.is_visible("After 33 nibbles, you are lean and principled.")
+  expect tab.has_text(css(".thanks"), "was paid 33 nibbles")
+  expect tab.texts(css(".nest li"))[..2] == ["a paper clip", "the professor’s button"]
+}
+
+test "a rat that visits is taken home, and one that doesn't stays" {
+  expect open_game([:visit; 28], stage: :published)
+    .has_text(css(".afterward"), "Your name is Biscuit")
+  expect open_game([:nap; 28], stage: :published)
+    .has_text(css(".afterward"), "You stay on at the lab")
+}
+
+test "a rat that's never predicted becomes first author" {
+  tab = open_game(choices_in(study_of(seed, plan => plan.forecast(plan.rival))), stage: :published)
+  expect tab.is_visible("Subject 9 and Ines Duarte") and tab.count(css(".cap")) == 0
+}
+
+test "each paper is collected once, and outlasts its week" {
+  first = open_game(choices_in(study_of(seed, plan => plan.setup.raisin)), stage: :published)
+  first.reload()
+  expect first.is_visible("1 of 7 papers published")
+  first.click("Study her again")
+  expect first.is_visible("Trial 1 of 28. Her prediction is sealed.")
+  first.close()
+
+  second = open_game([:nap; 28], stage: :published)
+  expect second.texts(css(".found"))
+    == ["The Raisin Is the Reason", "Same Again: Inertia in a Small Commuter"]
+  expect second.is_visible("Your best week: 33 nibbles")
+}
