@@ -34,7 +34,8 @@ test "the second chart has each theory's running score" {
 test "the appendix lists the trials" {
   tab = open_game(week, stage: :published)
   tab.click("Appendix: every trial")
-  cells = tab.texts(css("details tbody tr > *")).filter(cell => not cell.is_empty())
+  cells = tab.texts(css("details tbody tr > *"))
+  expect cells.size == 28 * 5
   expect cells[..5] == ["1", "Bell, amber, humming", "Stomach v. Habit", "Bell", "Bell"]
   expect cells[15..20] == ["4", "Bell, blue, humming", "Boredom v. Stomach", "Nap", "Visit"]
 }

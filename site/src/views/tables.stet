@@ -3,6 +3,7 @@ import fields
 import extra/data_table
 import ../rules/diary { Entry }
 import ../rules/paper { Tally }
+import ../rules/study { trial_count }
 
 data TallyRow { choice: Text, chosen: Int, predicted: Int, correct: Int }
 TallyRow is fields.Fields
@@ -44,6 +45,7 @@ fn trial_row(entry: Entry) -> TrialRow {
 }
 
 pub view TrialTable(entries: [Entry]) {
+  var query = data_table.Query { page_size: trial_count }
   live columns = [
     data_table.column("number", "Trial", numeric: true),
     data_table.column("setup", "Raisin, lamp, Ines"),
@@ -51,8 +53,13 @@ pub view TrialTable(entries: [Entry]) {
     data_table.column("predicted", "Predicted"),
     data_table.column("chosen", "Chosen"),
   ]
-  live table =
-    data_table.table(entries.map(trial_row), row => "{row.number}", @columns, is_paged: false)
+  live table = data_table.table(
+    entries.map(trial_row),
+    row => "{row.number}",
+    @columns,
+    query: @query,
+    on.query: @query = value,
+  )
 
-  <data_table.Table table={@table} label="Every trial" cards={false} style.max-height="70vh"/>
+  <data_table.Table table={@table} label="Every trial" cards={false}/>
 }
