@@ -1,5 +1,6 @@
 // A game in which the player is a laboratory rat, and a student tries to predict it.
 import widgets/dialog
+import ./keys
 import ./play
 import ./views/choices { Choices }
 import ./views/envelope { Envelope }
@@ -13,7 +14,7 @@ import ./views/schemes { Scheme }
 import ./views/vitals { Vitals }
 
 view Page() {
-  <div class="page light">
+  <div class="page light" on.keydown={keys.press(event)}>
     <Masthead/>
     <main class="lab">
       if play.current.stage == :published { <Ending/> } else { <Laboratory/> }

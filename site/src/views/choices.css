@@ -7,20 +7,22 @@
   transition: translate .12s, box-shadow .12s, opacity .2s, background .12s;
 }
 .choice:hover:enabled { translate: 0 -2px; box-shadow: 0 6px 0 #b3a483; background: #fff; }
-.choice:disabled { opacity: .5; }
+.choice:disabled { opacity: .7; }
 .choice.chosen { opacity: 1; translate: 0 4px; box-shadow: 0 0 0 3px var(--gold); }
 
 .action { display: flex; align-items: center; gap: 7px; font-weight: 700; }
+kbd { margin-inline-start: auto; }
 .temptation { color: var(--faint); font: italic .95rem/1.2 var(--serif); }
 
 .hint { display: flex; flex-wrap: wrap; align-content: start; gap: 3px; min-height: 44px; padding-top: 5px; font-size: .8rem; }
 .hint:empty { min-height: 0; }
 .unexpected { color: var(--faint); }
 .reward {
-  position: absolute; top: -7px; right: 8px; padding: 0 8px; border-radius: 99px;
+  position: absolute; top: -9px; right: 8px; padding: 0 8px; border-radius: 99px;
   background: var(--gold); font-weight: 700;
 }
 
 @media (max-width: 640px) {
   .choices { grid-template-columns: 1fr 1fr; }
+  kbd { display: none; }
 }

@@ -1,4 +1,5 @@
 // The four things that the rat can do.
+import ../keys { key_for }
 import ../play
 import ../preferences
 import ../rules/box { Choice }
@@ -28,7 +29,9 @@ pub view Choices() {
         disabled={play.outcome is not none}
         on.click={play.choose(choice)}
       >
-        <span class="action"><ChoiceIcon choice={choice}/>{label(choice)}</span>
+        <span class="action">
+          <ChoiceIcon choice={choice}/>{label(choice)}<kbd>{key_for(choice)}</kbd>
+        </span>
         <small class="temptation">{temptation(choice, @earlier_visits)}</small>
         <span class="hint" id="hint-{choice.name}">
           if preferences.shows_hints { <Hint choice={choice}/> }

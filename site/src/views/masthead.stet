@@ -3,6 +3,7 @@ import icons { Icon }
 import widgets/dialog
 import ../play
 import ../preferences
+import ./help { Help }
 import ./schemes { Week }
 
 action start_over() {
@@ -25,6 +26,8 @@ action start_over() {
 }
 
 pub view Masthead() {
+  var shows_help = false
+
   <header>
     <hgroup>
       <h1>"The Rat Studies Back"</h1>
@@ -41,9 +44,13 @@ pub view Masthead() {
         />
         "Hints"
       </label>
+      <button class="ghost small" on.click={@shows_help = true}>
+        <Icon name={icons.book_open}/>"How to play"
+      </button>
       <button class="ghost small" on.click={start_over()}>
         <Icon name={icons.rotate_ccw}/>"New week"
       </button>
     </div>
   </header>
+  if @shows_help { <Help on.close={@shows_help = false}/> }
 }

@@ -1,0 +1,34 @@
+import test_tabs { css }
+import ./visitor { open_game, two_days }
+
+with test_tabs
+
+test "the number keys choose, once for each trial, and Enter moves on" {
+  tab = open_game([])
+  tab.press("2")
+  tab.press("3")
+  expect tab.is_visible("She wrote “Bell”. You chose “Lever”.")
+  tab.press("enter")
+  tab.press("enter")
+  expect tab.is_visible("Trial 2 of 28. Her prediction is sealed.")
+  tab.press("4")
+  expect tab.count(css(".at-visit")) == 1
+}
+
+test "holding Enter doesn't skip her call" {
+  tab = open_game(two_days[..4], stage: :revealed)
+  tab.key_down("enter")
+  tab.key_repeat("enter")
+  tab.key_up("enter")
+  tab.press("1")
+  expect tab.is_visible("So? How is the mouse?")
+}
+
+test "no choice is made behind the help" {
+  tab = open_game([])
+  tab.click("How to play")
+  expect tab.has_text(css("dialog"), "16 right out of 28 to pass, and 22 to be famous")
+  tab.press("1")
+  tab.click("Back to the box")
+  expect tab.is_visible("Trial 1 of 28. Her prediction is sealed.")
+}

@@ -1,0 +1,1 @@
+h2 { outline: none; font-size: 1.5rem; }
