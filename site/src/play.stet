@@ -1,10 +1,12 @@
 // The game that's being played, and all that the views derive from it.
 import storage
+import ./preferences
 import ./rules/box { Choice }
 import ./rules/diary { Entry, diary_of }
 import ./rules/game { Game }
 import ./rules/mood { Spirits, first_spirits, mood_at }
 import ./rules/trials { Plan }
+import ./sounds
 
 var first_game = fresh_game()
 live saved = storage.slot("week", @first_game)
@@ -34,6 +36,9 @@ pub fn start_over() { @saved.set(fresh_game()) }
 pub fn choose(choice: Choice) {
   seen = @current
   @saved.change(it => if it == seen { it.choose(choice) })
+  if preferences.has_sound and seen.stage == :choosing and @outcome is some(entry) {
+    sounds.play_trial(entry.trial)
+  }
 }
 
 pub fn move_on() {

@@ -43,3 +43,12 @@ test "starting over asks first" {
   tab.click("Start over")
   expect tab.is_visible("Trial 1 of 28. Her prediction is sealed.")
 }
+
+test "sound is off until it's asked for, and a trial plays with it on" {
+  tab = open_game([])
+  expect not tab.is_checked("Sound")
+  tab.click("Sound")
+  tab.reload()
+  tab.click("Ring the bell")
+  expect tab.is_checked("Sound") and tab.is_visible("Ines 1, Rat 0")
+}

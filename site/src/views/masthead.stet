@@ -35,15 +35,12 @@ pub view Masthead() {
     </hgroup>
     <Week/>
     <div class="tools">
-      <label>
-        <input
-          type="checkbox"
-          role="switch"
-          checked={preferences.shows_hints}
-          on.change={preferences.set_hints(checked)}
-        />
-        "Hints"
-      </label>
+      <Switch
+        label="Hints"
+        is_on={preferences.shows_hints}
+        on.switch={preferences.set_hints(value)}
+      />
+      <Switch label="Sound" is_on={preferences.has_sound} on.switch={preferences.set_sound(value)}/>
       <button class="ghost small" on.click={@shows_help = true}>
         <Icon name={icons.book_open}/>"How to play"
       </button>
@@ -53,4 +50,10 @@ pub view Masthead() {
     </div>
   </header>
   if @shows_help { <Help on.close={@shows_help = false}/> }
+}
+
+view Switch(label: Str, is_on: Bool, on.switch: Bool) {
+  <label>
+    <input type="checkbox" role="switch" checked={is_on} on.change={on.switch(checked)}/>{label}
+  </label>
 }
