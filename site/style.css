@@ -22,10 +22,10 @@ h2, h3 { font-family: var(--serif); font-weight: 700; letter-spacing: 0; }
 
 /* On a short window the page narrows, so that the picture leaves room for the choices. */
 .page {
-  max-width: clamp(1060px, 210dvh - 330px, 1480px);
+  max-width: clamp(1170px, 210dvh - 330px, 1720px);
   margin-inline: auto; padding: 10px 20px 20px;
 }
-.lab { display: grid; grid-template-columns: minmax(0, 1fr) 372px; gap: 18px; align-items: start; }
+.lab { display: grid; grid-template-columns: minmax(0, 1fr) 23.5rem; gap: 18px; align-items: start; }
 .bench, .desk { display: grid; gap: 10px; outline: none; }
 
 .drawing {
@@ -47,6 +47,10 @@ h2, h3 { font-family: var(--serif); font-weight: 700; letter-spacing: 0; }
 }
 
 @keyframes arrive { from { opacity: 0; translate: 0 8px; } }
+
+@media (min-width: 1600px) and (min-height: 900px) {
+  :root { --font-size: 18px; font-size: 120%; }
+}
 
 @media (max-width: 980px) {
   .page { padding-inline: 10px; }

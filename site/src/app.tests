@@ -1,4 +1,5 @@
-import test_tabs { css, open_tab }
+import test_tabs { css, open_tab, wait }
+import ./visitor { open_game, two_days }
 
 with test_tabs
 
@@ -37,4 +38,21 @@ test "her face, her words and her chalkboard follow the trials" {
   expect tab.count(css(".decor.theory-stomach")) == 1
   tab.click("Next trial")
   expect tab.count(css(".decor.theory-habit")) == 1
+}
+
+test "every screen fits a phone" {
+  set_time_limit(120s)
+  tab = open_game([:nap; 27])
+  tab.resize(360, 740)
+  expect not tab.overflows_horizontally(css("html"))
+  for button in ["Ring the bell", "End the day", "Read her paper", "Appendix: every trial"] {
+    tab.click(button)
+    expect not tab.overflows_horizontally(css("html"))
+    wait(1s)
+  }
+}
+
+test "the page survives a rat on the keyboard" {
+  set_time_limit(120s)
+  open_game(two_days + two_days + two_days).run_random_steps(120)
 }

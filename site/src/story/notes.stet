@@ -4,8 +4,8 @@ import ../rules/theories { Lessons, Theory }
 pub fn statement(theory: Theory, lessons: Lessons) -> Text {
   match theory {
     :stomach => "He goes wherever the raisin is."
-    :habit => "He repeats himself, so next he {lessons.latest.habit}."
-    :boredom => "He does what he’s left longest, so next he {lessons.stalest.habit}."
+    :habit => "He repeats what he did last: {lessons.latest.noun}."
+    :boredom => "He picks what he’s left longest: {lessons.stalest.noun}."
     :friendship => "If I hum, he visits. If I don’t, he naps."
     :lamp => "Amber: he {lessons.law.amber.habit}. Blue: he {lessons.law.blue.habit}."
   }

@@ -22,7 +22,10 @@ kbd { margin-inline-start: auto; }
   background: var(--gold); font-weight: 700;
 }
 
+@media (max-width: 1160px) {
+  kbd { display: none; }
+}
+
 @media (max-width: 640px) {
   .choices { grid-template-columns: 1fr 1fr; }
-  kbd { display: none; }
 }

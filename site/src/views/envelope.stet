@@ -36,7 +36,7 @@ pub view Envelope() {
 view Briefing(plan: Plan, number: Int) {
   <h2>"Trial {number} of {trial_count}. Her prediction is sealed."</h2>
   <p class="contest">
-    "She’s testing "
+    "She’s betting on "
     <TheoryTag theory={plan.favorite}/>
     " against "
     <TheoryTag theory={plan.rival}/>

@@ -6,7 +6,15 @@ hgroup { display: block; }
 h1 { font-size: 1.9rem; line-height: 1.1; letter-spacing: 0; }
 p { color: #b5ccc4; font-size: .92rem; }
 
-.tools { --primary: #4fa596; display: flex; flex-wrap: wrap; align-items: center; gap: 2px; }
+.tools { display: flex; flex-wrap: wrap; align-items: center; gap: 2px; }
 .tools label { margin-inline-end: 12px; color: var(--chalk); font-size: .88rem; }
 .tools button { color: var(--chalk); outline-color: var(--gold); }
 .tools button:hover { background: #ffffff22; }
+.tools input:checked { background-color: #4fa596; }
+
+@media (max-width: 640px) {
+  header { justify-content: center; text-align: center; }
+  h1 { font-size: 1.5rem; }
+  .tools label { gap: 6px; margin-inline-end: 6px; }
+  .tools button :global(svg) { display: none; }
+}

@@ -31,7 +31,7 @@ pub view Masthead() {
   <header>
     <hgroup>
       <h1>"The Rat Studies Back"</h1>
-      <p>"You’re the rat. She’s predicting you. Be as predictable as it suits you."</p>
+      <p>"You’re the rat. Be as predictable as suits you."</p>
     </hgroup>
     <Week/>
     <div class="tools">

@@ -21,8 +21,8 @@ test "the theories are rewritten as soon as a trial teaches them something" {
   tab.click("Visit Ines")
   expect tab.texts(css(".statement")) == [
     "He goes wherever the raisin is.",
-    "He repeats himself, so next he pays a visit.",
-    "He does what he’s left longest, so next he takes a nap.",
+    "He repeats what he did last: Visit.",
+    "He picks what he’s left longest: Nap.",
     "If I hum, he visits. If I don’t, he naps.",
     "Amber: he presses the lever. Blue: he pays a visit.",
   ]
