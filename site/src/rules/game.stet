@@ -59,6 +59,7 @@ pub fn Game.study(self) -> Study { replay(@seed, @choices) }
 
 pub fn Game.paper(self) -> Paper {
   claim every row in result.tallies { row.chosen == @choices.count(choice => choice == row.choice) }
+  claim never panics
 
   write_up(@study())
 }
