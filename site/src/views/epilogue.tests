@@ -41,3 +41,10 @@ test "each paper is collected once, and outlasts its week" {
     == ["The Raisin Is the Reason", "Same Again: Inertia in a Small Commuter"]
   expect second.is_visible("Your best week: 33 nibbles")
 }
+
+test "a rat that thwarts her and never visits drives her out of the field" {
+  cruel = study_of(seed, plan => if plan.prediction == :bell { :lever } else { :bell })
+  tab = open_game(choices_in(cruel), stage: :published)
+  expect tab.has_text(css(".afterward"), "She switches to geology.")
+  expect tab.attribute(css(".ines"), "data-mood") == "worried"
+}

@@ -1,5 +1,6 @@
 import test_tabs { BrowserTab, css }
-import ../visitor { open_game, two_days }
+import ../rules/rats { study_of }
+import ../visitor { open_game, seed, two_days }
 import ./choices { label }
 
 with test_tabs
@@ -40,4 +41,20 @@ test "a week of naps makes her famous for Habit" {
   expect tab.has_text(css(".results"), "was Habit, with 28 right")
   expect tab.has_text(css(".results"), "changed her mind 1 time.")
   expect column(tab, 4) == ["0", "0", "27", "0"]
+}
+
+test "the paper states the false law that she was taught" {
+  taught = study_of(seed, plan => if plan.setup.lamp == :amber { :nap } else { :bell })
+  tab = open_game(taught.trials.map(trial => trial.choice), stage: :published)
+  expect tab.has_text(
+    css(".abstract"),
+    "he takes a nap under amber light, and rings the bell under blue",
+  )
+
+  // Lamp Law is last in the legend, and the best of the others is its rival.
+  scores = tab.texts(css(".legend b")).filter_map(text => text.to_int())
+  expect tab.has_text(
+    css(".results"),
+    "Lamp Law, with {scores[4]} right, against {scores[..4].max() else 0} for",
+  )
 }

@@ -29,3 +29,8 @@ test "the theories are rewritten as soon as a trial teaches them something" {
   expect tab.texts(css(".margin-note"))
     == ["Stomach is level with Boredom. I won’t switch for a tie."]
 }
+
+test "each theory shows the treat that it would pay" {
+  expect open_game([]).texts(css(".pay"))
+    == ["dry pellet +1", "oatcake +2", "banana +3", "blueberry +3", "Gruyère +5"]
+}
