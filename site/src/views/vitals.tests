@@ -31,9 +31,9 @@ test "the outlook offers only what can still be reached" {
   expect outlook(22, 0) == "fame awaits"
 }
 
-test "the gauges show 4 of 10 spirits, 4 of 22 hits and 1 of 8 visits" with test_tabs {
-  tab = open_game(two_days)
-  for (id, width) in [("mood", "40%"), ("thesis", "18%"), ("rat", "12%")] {
+test "the gauges show 6 of 10 spirits, 4 of 22 hits and 1 of 8 visits" with test_tabs {
+  tab = open_game(two_days[..7])
+  for (id, width) in [("mood", "60%"), ("thesis", "18%"), ("rat", "12%")] {
     expect (tab.attribute(css("#{id} .gauge span"), "style") else "").contains(width)
   }
 }
