@@ -36,6 +36,6 @@ test "the appendix lists the trials" {
   tab.click("Appendix: every trial")
   cells = tab.texts(css("details tbody tr > *"))
   expect cells.size == 28 * 5
-  expect cells[..5] == ["1", "Bell, amber, humming", "Stomach v. Habit", "Bell", "Bell"]
-  expect cells[15..20] == ["4", "Bell, blue, humming", "Boredom v. Stomach", "Nap", "Visit"]
+  expect cells[..5] == ["1", "Bell", "Bell", "Bell, amber, humming", "Stomach v. Habit"]
+  expect cells[15..20] == ["4", "Nap", "Visit", "Bell, blue, humming", "Boredom v. Stomach"]
 }

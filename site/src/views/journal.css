@@ -17,3 +17,4 @@ h3 { margin: 8px 0 2px; font-size: 1.1rem; }
 .tallies { margin-top: 10px; }
 figcaption { margin-top: 6px; color: var(--faint); font-size: .95rem; }
 .review { margin-top: 12px; rotate: -1.5deg; color: var(--miss); font-style: italic; }
+details :global(td) { font-size: .88rem; }

@@ -48,10 +48,10 @@ pub view TrialTable(entries: [Entry]) {
   var query = data_table.Query { page_size: trial_count }
   live columns = [
     data_table.column("number", "Trial", numeric: true),
-    data_table.column("setup", "Raisin, lamp, Ines"),
-    data_table.column("contest", "Favorite v. rival"),
     data_table.column("predicted", "Predicted"),
     data_table.column("chosen", "Chosen"),
+    data_table.column("setup", "Raisin, lamp, Ines"),
+    data_table.column("contest", "Favorite v. rival"),
   ]
   live table = data_table.table(
     entries.map(trial_row),
