@@ -26,7 +26,7 @@ pub fn Game.new(seed: u32) -> Game { Game { seed, choices: [], stage: :choosing 
 
 // A choice counts only while the envelope is sealed.
 pub fn Game.choose(edit self, choice: Choice) {
-  claim @seed == old @seed
+  claim @seed == old @seed and @stage != :choosing
   claim if old @stage == :choosing {
     @choices == old @choices + [choice]
   } else {
