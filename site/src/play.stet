@@ -2,26 +2,23 @@
 import storage
 import ./preferences
 import ./rules/box { Choice }
-import ./rules/diary { Entry, diary_of }
 import ./rules/game { Game }
-import ./rules/mood { Spirits, first_spirits, mood_at }
-import ./rules/trials { Plan }
+import ./rules/mood { mood_at }
+import ./rules/situation { situation_in }
 import ./sounds
 
 var first_game = fresh_game()
 live saved = storage.slot("week", @first_game)
 
 pub live current = @saved.value
-pub live week = @current.study()
-pub live entries = diary_of(@week)
-pub live spirits: Spirits = @entries.last()?.spirits else first_spirits
+live on_show = situation_in(@current)
+
+pub live week = @on_show.week
+pub live entries = @on_show.entries
+pub live spirits = @on_show.spirits
 pub live feeling = mood_at(@spirits)
-
-// The trial that has just been played, until the next one is set up.
-pub live outcome: Entry? = if @current.stage == :choosing { none } else { @entries.last() }
-
-// The plan of the trial that's on show.
-pub live plan: Plan = @outcome?.trial.plan else @week.sealed
+pub live outcome = @on_show.outcome
+pub live plan = @on_show.plan
 
 // Without this, a reload before the first choice would seal a different envelope.
 task save_first_game {

@@ -7,8 +7,8 @@ import ./rules/game { Game, Stage }
 pub const seed = 1
 
 // Opens the page on a saved game with these choices, moved on from the last of them to `stage`.
-pub fn open_game(choices: [Choice], stage: Stage = :choosing) -> BrowserTab {
-  var saved = Game(seed)
+pub fn open_game(choices: [Choice], stage: Stage = :choosing, week_seed: u32 = seed) -> BrowserTab {
+  var saved = Game(week_seed)
   for choice in choices {
     while saved.stage != :choosing { saved.move_on() }
     saved.choose(choice)

@@ -50,14 +50,23 @@ pub fn Game.move_on(edit self) {
 
 // The trial that's on show, whether or not it has been played.
 pub fn Game.trial_number(self) -> Int {
+  claim 1 <= result <= 28
+  claim result - @choices.size == (if @stage == :choosing { 1 } else { 0 })
+
   if @stage == :choosing { @choices.size + 1 } else { @choices.size }
 }
 
 pub fn Game.day(self) -> Day { day_of(@trial_number()) }
 
-pub fn Game.study(self) -> Study { replay(@seed, @choices) }
+pub fn Game.study(self) -> Study {
+  // The stage has no say, so opening an envelope or moving on can't change what's in one.
+  claim result.seed == @seed and result.trials.map(trial => trial.choice) == @choices
+
+  replay(@seed, @choices)
+}
 
 pub fn Game.paper(self) -> Paper {
+  claim result == write_up(replay(@seed, @choices))
   claim every row in result.tallies { row.chosen == @choices.count(choice => choice == row.choice) }
   claim never panics
 

@@ -1,0 +1,50 @@
+// All that the page shows of a game. It's worked out here, where claims can cover it.
+import ./box { Choice }
+import ./diary { Entry, diary_of }
+import ./game { Game }
+import ./mood { Spirits, first_spirits }
+import ./study { Study, envelope_is_never_swapped, replay }
+import ./trials { Plan, Trial }
+
+pub data Situation {
+  week: Study,
+  entries: List<Entry>,
+  spirits: Spirits,
+  // The trial that has just been played, until the next one is set up.
+  outcome: Entry?,
+  // The plan of the trial that's on show.
+  plan: Plan,
+}
+
+pub fn situation_in(current: Game) -> Situation {
+  claim result.week == replay(current.seed, current.choices)
+  claim result.entries == diary_of(result.week)
+  claim result.spirits == (result.entries.last()?.spirits else 5)
+
+  // At every stage, the plan on show follows from the seed and the choices before that trial.
+  claim result.plan == replay(current.seed, current.choices[..current.trial_number() - 1]).sealed
+
+  claim (result.outcome is none) == (current.stage == :choosing)
+  claim if result.outcome is some(entry) {
+    entry == result.entries[current.trial_number() - 1] and entry.trial.plan == result.plan
+  }
+
+  week = current.study()
+  entries = diary_of(week)
+  spirits = entries.last()?.spirits else first_spirits
+  outcome: Entry? = if current.stage == :choosing { none } else { entries.last() }
+  plan = outcome?.trial.plan else week.sealed
+  if current.stage != :choosing {
+    proof envelope_is_never_swapped(current.seed, current.choices, current.choices.size - 1)
+  }
+
+  Situation { week, entries, spirits, outcome, plan }
+}
+
+// From the player's side: whatever you choose, you're judged by the plan that you were facing.
+pub proof fn choice_opens_the_envelope_on_show(before: Game, after: Game, choice: Choice) {
+  require before.stage == :choosing and after.stage != :choosing
+  require after.seed == before.seed and after.choices == before.choices + [choice]
+  claim situation_in(after).outcome?.trial
+    == some(Trial { plan: situation_in(before).plan, choice })
+}
