@@ -20,6 +20,14 @@ pub fn LampLaw.under(self, lamp: Lamp) -> Choice {
 pub data Lessons { latest: Choice, stalest: Choice, law: LampLaw } where latest != stalest
 
 pub fn Theory.expects(self, lessons: Lessons, setup: Setup) -> Choice {
+  // These are the theories as her notebook words them.
+  claim if self == :stomach { result == setup.raisin }
+  claim if self == :habit { result == lessons.latest }
+  claim if self == :boredom { result == lessons.stalest }
+  claim if self == :friendship { (setup.is_humming, result) is (true, :visit) | (false, :nap) }
+  claim if self == :lamp and setup.lamp == :amber { result == lessons.law.amber }
+  claim if self == :lamp and setup.lamp == :blue { result == lessons.law.blue }
+
   match self {
     :stomach => setup.raisin
     :habit => lessons.latest

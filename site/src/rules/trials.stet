@@ -27,3 +27,15 @@ pub fn Trial.backs_rival(self) -> Bool { @plan.forecast(@plan.rival) == @choice 
 pub fn score(theory: Theory, trials: [Trial]) -> Size {
   trials.count(trial => trial.plan.forecast(theory) == trial.choice)
 }
+
+// A record starts at nothing, and each trial adds a point for just the theories that expected it.
+// So no point is ever taken away, or awarded in hindsight.
+pub proof fn record_grows_by_forecasts(theory: Theory, trials: [Trial], played: Size) {
+  require played < trials.size
+
+  spec trial = trials[played]
+  spec was_expected = theory.expects(trial.plan.lessons, trial.plan.setup) == trial.choice
+  claim score(theory, trials[..0]) == 0
+  claim score(theory, trials[..played + 1])
+    == score(theory, trials[..played]) + (if was_expected { 1 } else { 0 })
+}
