@@ -13,9 +13,13 @@ pub fn Entry.changed_her_mind(self) -> Bool { @favorite != @trial.plan.favorite 
 
 pub fn diary_of(week: Study) -> List<Entry> {
   claim result.map(entry => entry.trial) == week.trials
+  claim every i in 0..result.size { is_true_to(week, result, i) }
 
   var entries = List<Entry>(), spirits: Spirits = first_spirits
   for i, trial in week.trials {
+    invariant entries.size == i and spirits == (entries.last()?.spirits else 5)
+    invariant every done in 0..i { is_true_to(week, entries, done) }
+
     meal = meal_for(trial, mood_at(spirits))
     spirits = spirits_after(spirits, trial)
     next_plan = week.trials.get(i + 1)?.plan else week.sealed
@@ -23,6 +27,20 @@ pub fn diary_of(week: Study) -> List<Entry> {
   }
 
   entries
+}
+
+// A trial is fed by the spirits that it began with, and then changes them. The favorite that its
+// entry announces is the one that she bets on next.
+spec fn is_true_to(week: Study, entries: [Entry], index: Int) -> Bool {
+  require 0 <= index < entries.size
+
+  entry = entries[index]
+  before: Spirits = if index == 0 { 5 } else { entries[index - 1].spirits }
+  next = if index + 1 < week.trials.size { week.trials[index + 1].plan } else { week.sealed }
+  entry.number == index + 1
+    and entry.meal == meal_for(entry.trial, mood_at(before))
+    and entry.spirits == spirits_after(before, entry.trial)
+    and entry.favorite == next.favorite
 }
 
 pub fn nibbles_in(entries: [Entry]) -> Int { entries.sum(entry => entry.meal.nibbles()) }

@@ -8,6 +8,19 @@ test "a rat that always naps worries her, then delights her, and is then taken f
   expect entries.filter(entry => entry.changed_her_mind()).map(entry => entry.number) == [1]
 }
 
+test "a despairing student gives three helpings, and then fewer as she recovers" (seed: u32) {
+  var week = Study(seed)
+  for _ in 0..4 {
+    week.choose(if week.sealed.prediction == :bell { :lever } else { :bell })
+  }
+
+  for _ in 0..5 { week.choose(week.sealed.prediction) }
+
+  entries = diary_of(week)
+  expect entries.map(entry => entry.spirits) == [3, 1, 0, 0, 1, 2, 3, 4, 5]
+  expect entries.map(entry => entry.meal.helpings) == [0, 0, 0, 0, 3, 3, 2, 2, 1]
+}
+
 test "a meal is its helpings and the raisin" {
   expect Meal { treat: :cheese, helpings: 3, has_raisin: true }.nibbles() == 16
   expect Meal { treat: :cheese, helpings: 0, has_raisin: false }.nibbles() == 0

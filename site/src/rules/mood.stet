@@ -28,6 +28,13 @@ pub fn spirits_after(before: Spirits, trial: Trial) -> Spirits {
   // A kindness never hurts her, even when it spoils her prediction.
   claim if trial.choice == :visit { result >= before }
 
+  // Neither does being right. Either adds 1, and anything else takes off 2, within 0 to 10.
+  claim if trial.choice == trial.plan.prediction or trial.choice == :visit {
+    result == (if before == 10 { 10 } else { before + 1 })
+  } else {
+    result == (if before <= 2 { 0 } else { before - 2 })
+  }
+
   if trial.is_hit() or trial.choice == :visit {
     min(before + 1, top_spirits)
   } else {

@@ -1,5 +1,5 @@
 // What the rat gets to eat, counted in nibbles.
-import ./mood { Mood }
+import ./mood { Mood, Spirits, mood_at }
 import ./theories { Theory }
 import ./trials { Trial }
 
@@ -33,4 +33,24 @@ pub fn meal_for(trial: Trial, feeling: Mood) -> Meal {
     helpings: if trial.is_hit() { feeling.helpings } else { 0 },
     has_raisin: trial.choice == trial.plan.setup.raisin,
   }
+}
+
+// What the player is promised. The numbers are written out, so that a slip in a table is refused.
+pub proof fn meal_is_as_promised(trial: Trial, spirits: Spirits) {
+  spec meal = meal_for(trial, mood_at(spirits))
+  spec was_right = trial.choice == trial.plan.prediction
+  claim (meal.helpings == 3) == (was_right and spirits <= 1)
+  claim (meal.helpings == 2) == (was_right and 2 <= spirits <= 3)
+  claim (meal.helpings == 1) == (was_right and 4 <= spirits <= 9)
+  claim (meal.helpings == 0) == (not was_right or spirits == 10)
+
+  spec helping = match trial.plan.favorite {
+    :stomach => 1
+    :habit => 2
+    :boredom | :friendship => 3
+    :lamp => 5
+  }
+
+  spec raisin = if trial.choice == trial.plan.setup.raisin { 1 } else { 0 }
+  claim meal.nibbles() == helping * Int(meal.helpings) + raisin
 }
