@@ -67,6 +67,7 @@ pub fn Game.study(self) -> Study {
 
 pub fn Game.paper(self) -> Paper {
   claim result == write_up(replay(@seed, @choices))
+  claim result.theory == replay(@seed, @choices).sealed.favorite
   claim every row in result.tallies { row.chosen == @choices.count(choice => choice == row.choice) }
   claim never panics
 

@@ -60,7 +60,14 @@ pub fn verdict_for(hits: Int) -> Verdict {
   if hits > suspicious_hits { :inconclusive } else { :outwitted }
 }
 
-pub fn Paper.verdict(self) -> Verdict { verdict_for(@hits) }
+// The claims on the endings have the promised numbers written out, so they check the constants too.
+pub fn Paper.verdict(self) -> Verdict {
+  claim (result is :passed | :famous) == (@hits >= 16)
+  claim (result == :famous) == (@hits >= 22)
+  claim (result == :outwitted) == (@hits <= 3)
+
+  verdict_for(@hits)
+}
 
 // What a paper says that it found. There are seven, which the player can collect.
 pub type Finding = law(Theory) | nothing | rat_studies_back
@@ -69,6 +76,13 @@ pub const all_findings: List<Finding> =
   Theory.all.map(theory => Finding.law(theory)) + [:nothing, :rat_studies_back]
 
 pub fn Paper.finding(self) -> Finding {
+  // She publishes a law only if she passes, and it's never a theory but her own.
+  claim every theory: Theory {
+    (result == :law(theory)) == (@hits >= 16 and theory == @theory)
+  }
+
+  claim (result == :rat_studies_back) == (@hits <= 3)
+
   match @verdict() {
     :famous | :passed => :law(@theory)
     :inconclusive => :nothing
@@ -76,9 +90,15 @@ pub fn Paper.finding(self) -> Finding {
   }
 }
 
-pub fn is_adopted(entries: [Entry]) -> Bool { visits_in(entries) >= visits_to_be_adopted }
+pub fn is_adopted(entries: [Entry]) -> Bool {
+  claim result == (entries.count(entry => entry.trial.choice == :visit) >= 8)
+
+  visits_in(entries) >= visits_to_be_adopted
+}
 
 // She's worn out if more than half of the trials left her worried or despairing.
 pub fn is_worn_out(entries: [Entry]) -> Bool {
+  claim result == (2 * entries.count(entry => entry.spirits <= 3) > entries.size)
+
   entries.count(entry => entry.mood().is_low) > entries.size / 2
 }

@@ -39,3 +39,20 @@ test "the eighth visit earns a home" {
   expect not is_adopted(diary_of(replay(0, [:visit; 7])))
   expect is_adopted(diary_of(replay(0, [:visit; 8])))
 }
+
+// This rat thwarts her and then obliges her. She's low from the first miss until the fourth hit.
+fn thwarted_for(misses: Int) -> List<Entry> {
+  var week = Study(0)
+  for i in 0..28 {
+    prediction = week.sealed.prediction
+    week.choose(if i >= misses { prediction } else if prediction == :bell { :lever } else { :bell })
+  }
+
+  diary_of(week)
+}
+
+test "14 low trials of 28 don't wear her out, and 15 do" {
+  (half, more) = (thwarted_for(11), thwarted_for(12))
+  expect half.count(entry => entry.spirits <= 3) == 14 and not is_worn_out(half)
+  expect more.count(entry => entry.spirits <= 3) == 15 and is_worn_out(more)
+}

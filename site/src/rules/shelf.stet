@@ -10,6 +10,12 @@ pub fn Shelf.add(edit self, finding: Finding, nibbles: Int) {
   claim @findings.has(finding)
   claim every earlier in old @findings { @findings.has(earlier) }
 
+  // No paper is collected twice, or without being written.
+  claim @findings.size == old @findings.size + (if old @findings.has(finding) { 0 } else { 1 })
+
+  claim @most_nibbles >= nibbles and @most_nibbles >= old @most_nibbles
+  claim @most_nibbles == nibbles or @most_nibbles == old @most_nibbles
+
   if not @findings.has(finding) { @findings.push(finding) }
   @most_nibbles = max(@most_nibbles, nibbles)
 }
