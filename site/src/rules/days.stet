@@ -14,6 +14,9 @@ pub table Day | title: Str  | goal: Int | keepsake: Str {
 
 // The part of the diary that was written on this day, which is empty if the day hasn't come.
 pub fn Day.entries(self, all: [Entry]) -> List<Entry> {
+  require every entry in all { 1 <= entry.number <= 28 }
+  claim result == all.filter(entry => 4 * Int(self) < entry.number <= 4 * Int(self) + 4)
+
   all.filter(entry => day_of(entry.number) == self)
 }
 
@@ -33,4 +36,21 @@ pub fn Day.progress(self, all: [Entry]) -> Int {
   min(reached, @goal)
 }
 
-pub fn Day.is_won(self, all: [Entry]) -> Bool { @progress(all) == @goal }
+pub fn Day.is_won(self, all: [Entry]) -> Bool {
+  // These are the schemes as the player reads them.
+  spec today = @entries(all)
+  spec hits = today.count(entry => entry.trial.choice == entry.trial.plan.prediction)
+  claim result == match self {
+    :monday => hits >= 2
+    :tuesday => today.any(entry => entry.favorite != entry.trial.plan.favorite)
+    :wednesday => hits >= 3
+    :thursday => today.count(entry => entry.trial.choice == :visit) >= 2
+    :friday => today.sum(entry => entry.meal.nibbles()) >= 15
+    :saturday => today.count(
+      entry => entry.trial.choice == entry.trial.plan.forecast(entry.trial.plan.rival)
+    ) >= 2
+    :sunday => hits >= 4
+  }
+
+  @progress(all) == @goal
+}

@@ -1,5 +1,6 @@
+import ./box { Choice }
 import ./diary { diary_of }
-import ./rats { study_of, week_of }
+import ./rats { spite, study_of, week_of }
 import ./study { Study }
 
 fn progress_of(week: Study) -> List<Int> {
@@ -24,4 +25,25 @@ test "a contrarian changes her mind and backs the rival" (seed: u32) {
 test "only visits comfort her on Thursday" {
   expect Day.thursday.is_won(diary_of(week_of(0, [:visit, :nap])))
   expect Day.thursday.progress(diary_of(week_of(0, [:visit, :nap, :nap, :nap]))) == 1
+}
+
+// What a rat does next if it has set its heart on this day's keepsake.
+fn scheming(day: Day, week: Study) -> Choice {
+  (plan, played) = (week.sealed, week.trials.size)
+  match day {
+    :monday | :wednesday | :sunday => plan.prediction
+    :tuesday | :saturday => plan.forecast(plan.rival)
+    :thursday => :visit
+    // It teaches her Habit, drives her to despair by Thursday night, and then cashes in.
+    :friday => if played < 11 { :nap } else if played < 16 { spite(plan) } else { plan.prediction }
+  }
+}
+
+test "each day's scheme can be won, whatever the seed" (seed: u32) {
+  for day in Day.all {
+    var week = Study(seed)
+    while not week.is_over() { week.choose(scheming(day, week)) }
+
+    expect (day, day.is_won(diary_of(week))) == (day, true)
+  }
 }

@@ -1,4 +1,4 @@
-import ./rats { study_of }
+import ./rats { spite, study_of }
 import ./study { replay }
 
 test "a rat that always naps worries her, then delights her, and is then taken for granted" {
@@ -10,10 +10,7 @@ test "a rat that always naps worries her, then delights her, and is then taken f
 
 test "a despairing student gives three helpings, and then fewer as she recovers" (seed: u32) {
   var week = Study(seed)
-  for _ in 0..4 {
-    week.choose(if week.sealed.prediction == :bell { :lever } else { :bell })
-  }
-
+  for _ in 0..4 { week.choose(spite(week.sealed)) }
   for _ in 0..5 { week.choose(week.sealed.prediction) }
 
   entries = diary_of(week)

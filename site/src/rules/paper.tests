@@ -1,5 +1,5 @@
 import ./diary { diary_of }
-import ./rats { study_of, week_of }
+import ./rats { spite, study_of, week_of }
 import ./study { replay }
 
 test "the tallies of a short study, worked out by hand" {
@@ -44,8 +44,7 @@ test "the eighth visit earns a home" {
 fn thwarted_for(misses: Int) -> List<Entry> {
   var week = Study(0)
   for i in 0..28 {
-    prediction = week.sealed.prediction
-    week.choose(if i >= misses { prediction } else if prediction == :bell { :lever } else { :bell })
+    week.choose(if i < misses { spite(week.sealed) } else { week.sealed.prediction })
   }
 
   diary_of(week)

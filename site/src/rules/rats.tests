@@ -15,3 +15,10 @@ pub fn week_of(seed: u32, pattern: [Choice]) -> Study {
   if pattern.is_empty() { return Study(seed) }
   replay(seed, List.filled_by(trial_count, i => pattern[i % pattern.size]))
 }
+
+// A choice that proves her wrong, and is neither a visit nor the raisin.
+pub fn spite(plan: Plan) -> Choice {
+  [Choice.bell, :lever, :nap].first_where(
+    choice => choice != plan.prediction and choice != plan.setup.raisin
+  ) else panic("only two of the three are ruled out")
+}
