@@ -2,6 +2,7 @@
 import widgets/dialog
 import ./keys
 import ./play
+import ./rules/game { Game }
 import ./views/choices { Choices }
 import ./views/envelope { Envelope }
 import ./views/epilogue { Epilogue }
@@ -12,6 +13,12 @@ import ./views/notebook { Notebook }
 import ./views/scene { Scene }
 import ./views/schemes { Scheme }
 import ./views/vitals { Vitals }
+
+// No handler makes a move without comparing the saved game with the one that its tab showed.
+claim never uses Game.choose except [Game.choose_from]
+claim never uses Game.move_on except [Game.move_on_from]
+
+claim before play.abandon_week() { dialog.confirm returned true }
 
 view Page() {
   <div class="page light" on.keydown={keys.press(event)}>

@@ -7,7 +7,7 @@ import ./rules/mood { mood_at }
 import ./rules/situation { situation_in }
 import ./sounds
 
-var first_game = fresh_game()
+var first_game = Game(draw_seed())
 live saved = storage.slot("week", @first_game)
 
 pub live current = @saved.value
@@ -25,20 +25,26 @@ task save_first_game {
   if @saved.found is none { @saved.set(@first_game) }
 }
 
-fn fresh_game() -> Game { Game(u32.wrap(Random.below(1 << 32))) }
+fn draw_seed() -> u32 { u32.wrap(Random.below(1 << 32)) }
 
-pub fn start_over() { @saved.set(fresh_game()) }
+// If another tab has begun a week that this one hasn't heard of, this one joins it instead.
+pub fn start_next_week() {
+  drawn = draw_seed()
+  @saved.change(it => it.renew(drawn))
+}
+
+pub fn abandon_week() { @saved.set(Game(draw_seed())) }
 
 // If another tab has just moved on, a move here is dropped, since it answers a different trial.
 pub fn choose(choice: Choice) {
   seen = @current
-  @saved.change(it => if it == seen { it.choose(choice) })
-  if preferences.has_sound and seen.stage == :choosing and @outcome is some(entry) {
+  has_counted = @saved.change(it => it.choose_from(seen, choice))
+  if has_counted and preferences.has_sound and @outcome is some(entry) {
     sounds.play_trial(entry.trial)
   }
 }
 
 pub fn move_on() {
   seen = @current
-  @saved.change(it => if it == seen { it.move_on() })
+  @saved.change(it => it.move_on_from(seen))
 }

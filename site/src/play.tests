@@ -1,5 +1,5 @@
-import test_tabs { css, open_tab }
-import ./visitor { open_game }
+import test_tabs { BrowserTab, css, open_tab }
+import ./visitor { open_game, saved_game }
 
 with test_tabs
 
@@ -51,4 +51,70 @@ test "sound is off until it's asked for, and a trial plays with it on" {
   tab.reload()
   tab.click("Ring the bell")
   expect tab.is_checked("Sound") and tab.is_visible("Ines 1, Rat 0")
+}
+
+// Another tab saves this game while this one is frozen, so this one doesn't hear of it.
+fn fall_behind(tab: BrowserTab, newer: Str) { tab.store(:local, "week", newer, is_heard: false) }
+
+test "a choice from a tab that's behind is dropped, and the tab catches up" {
+  tab = open_game([:nap])
+  newer = saved_game([:nap, :nap])
+  fall_behind(tab, newer)
+  expect tab.is_visible("Trial 2 of 28. Her prediction is sealed.")
+  if each(true, false) { tab.click("Ring the bell") } else { tab.press("1") }
+  expect tab.stored(:local, "week") == newer
+  expect tab.is_visible("Trial 3 of 28. Her prediction is sealed.")
+  tab.click("Press the lever")
+  expect tab.stored(:local, "week") == saved_game([:nap, :nap, :lever], stage: :revealed)
+}
+
+test "a choice doesn't answer the same trial of another week" {
+  tab = open_game([:nap])
+  newer = saved_game([:nap], week_seed: 2)
+  fall_behind(tab, newer)
+  tab.click("Ring the bell")
+  expect tab.stored(:local, "week") == newer
+}
+
+test "a tab that's behind doesn't skip a result that it hasn't shown" {
+  tab = open_game([:nap], stage: :revealed)
+  newer = saved_game([:nap, :bell], stage: :revealed)
+  fall_behind(tab, newer)
+  tab.click("Next trial")
+  expect tab.stored(:local, "week") == newer
+  expect tab.is_visible("She wrote “Nap”. You chose “Bell”.")
+}
+
+test "a tab that's behind doesn't erase a week without asking" {
+  (is_finished, button) = each((true, "Study her again"), (true, "New week"), (false, "New week"))
+  tab = if is_finished { open_game([:nap; 28], stage: :published) } else { open_game([]) }
+  newer = saved_game([:bell, :lever], week_seed: 2)
+  fall_behind(tab, newer)
+  tab.click(button)
+  expect tab.stored(:local, "week") == newer
+  expect tab.is_visible("Trial 3 of 28. Her prediction is sealed.")
+}
+
+test "if storage is full, a choice still stands and the week goes on" {
+  tab = open_game([:nap])
+  tab.set_storage_full(true)
+  tab.click("Ring the bell")
+  expect tab.is_visible("She wrote “Nap”. You chose “Bell”.")
+  tab.click("Next trial")
+  expect tab.is_visible("Trial 3 of 28. Her prediction is sealed.")
+}
+
+test "each new week draws a seed of its own" {
+  tab = open_game([])
+  var weeks = Set.of([tab.stored(:local, "week")])
+  for _ in 0..2 {
+    tab.click("New week")
+    weeks.add(tab.stored(:local, "week"))
+    tab.click("Take a nap")
+    tab.click("New week")
+    tab.click("Start over")
+    weeks.add(tab.stored(:local, "week"))
+  }
+
+  expect weeks.size == 5
 }

@@ -6,8 +6,8 @@ import ./rules/game { Game, Stage }
 
 pub const seed = 1
 
-// Opens the page on a saved game with these choices, moved on from the last of them to `stage`.
-pub fn open_game(choices: [Choice], stage: Stage = :choosing, week_seed: u32 = seed) -> BrowserTab {
+// A saved game with these choices, moved on from the last of them to `stage`.
+pub fn saved_game(choices: [Choice], stage: Stage = :choosing, week_seed: u32 = seed) -> Text {
   var saved = Game(week_seed)
   for choice in choices {
     while saved.stage != :choosing { saved.move_on() }
@@ -16,8 +16,12 @@ pub fn open_game(choices: [Choice], stage: Stage = :choosing, week_seed: u32 = s
 
   while saved.stage != stage { saved.move_on() }
 
+  json.encode(saved)
+}
+
+pub fn open_game(choices: [Choice], stage: Stage = :choosing, week_seed: u32 = seed) -> BrowserTab {
   tab = open_blank_tab()
-  tab.store(:local, "week", json.encode(saved))
+  tab.store(:local, "week", saved_game(choices, stage: stage, week_seed: week_seed))
   tab.visit("/")
   tab
 }

@@ -48,6 +48,45 @@ pub fn Game.move_on(edit self) {
   }
 }
 
+// The page makes its moves through the next three. `self` is the saved game, which another tab may
+// have moved on, and `seen` is the one that the player was looking at.
+
+// Returns whether the choice counted.
+pub fn Game.choose_from(edit self, seen: Game, choice: Choice) -> Bool {
+  claim result == (old self == seen and seen.stage == :choosing)
+
+  // A choice answers the trial that the player saw, or none at all.
+  claim if result {
+    @seed == seen.seed and @choices == seen.choices + [choice] and @stage == :revealed
+  } else {
+    identical(self, old self)
+  }
+
+  if self != seen or @stage != :choosing { return false }
+  @choose(choice)
+  true
+}
+
+pub fn Game.move_on_from(edit self, seen: Game) {
+  claim @seed == old @seed and @choices == old @choices
+  claim (@stage != old @stage) == (old self == seen and seen.stage is :revealed | :evening)
+
+  if self == seen { @move_on() }
+}
+
+// This starts a new week only if nothing would be lost, so the player needn't be asked.
+pub fn Game.renew(edit self, seed: u32) {
+  claim if old @choices.size > 0 and old @stage != :published {
+    identical(self, old self)
+  } else {
+    @seed == seed and @choices.is_empty()
+  }
+
+  if not @is_under_way() { self = Game(seed) }
+}
+
+pub fn Game.is_under_way(self) -> Bool { @stage != :published and not @choices.is_empty() }
+
 // The trial that's on show, whether or not it has been played.
 pub fn Game.trial_number(self) -> Int {
   claim 1 <= result <= 28

@@ -54,7 +54,7 @@ view Collection(finding: Finding, nibbles: Int) {
       }
     </ul>
     <p>"Your best week: {@shelf.value.most_nibbles.with_noun("nibble", "nibbles")}"</p>
-    <button class="primary" on.click={play.start_over()}>"Study her again"</button>
+    <button class="primary" on.click={play.start_next_week()}>"Study her again"</button>
   </section>
 }
 

@@ -9,20 +9,18 @@ import ./schemes { Week }
 action start_over() {
   skip if running
 
-  has_progress = play.current.stage != :published and not play.entries.is_empty()
-  if has_progress {
-    detail = "This week’s trials will be lost."
-    if not await dialog.confirm(
-      "Start a new week?",
-      detail: detail,
-      accept: "Start over",
-      is_destructive: true,
-    ) {
-      return
-    }
+  if not play.current.is_under_way() {
+    play.start_next_week()
+    return
   }
 
-  play.start_over()
+  is_sure = await dialog.confirm(
+    "Start a new week?",
+    detail: "This week’s trials will be lost.",
+    accept: "Start over",
+    is_destructive: true,
+  )
+  if is_sure { play.abandon_week() }
 }
 
 pub view Masthead() {
