@@ -28,3 +28,16 @@ test "a saved game whose stage doesn't fit its choices is refused" {
   expect json.try_decode<Game>(saved) == some(Game(7))
   expect json.try_decode<Game>(saved.replace("choosing", "revealed")) is none
 }
+
+test "a game reads back as it was saved, at every stage" (seed: u32, pattern: [Choice]) {
+  var week = Game(seed)
+  while week.stage != :published {
+    if week.stage == :choosing {
+      week.choose(pattern.get(week.choices.size) else :nap)
+    } else {
+      week.move_on()
+    }
+
+    expect json.try_decode<Game>(json.encode(week)) == some(week)
+  }
+}

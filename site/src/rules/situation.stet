@@ -29,6 +29,8 @@ pub fn situation_in(current: Game) -> Situation {
     entry == result.entries[current.trial_number() - 1] and entry.trial.plan == result.plan
   }
 
+  claim never panics
+
   week = current.study()
   entries = diary_of(week)
   spirits = entries.last()?.spirits else first_spirits
