@@ -1,5 +1,7 @@
+import json
 import test_tabs { css }
 import ../rules/rats { study_of }
+import ../rules/shelf { Shelf }
 import ../rules/study { Study }
 import ../rules/box { Choice }
 import ../visitor { open_game, seed }
@@ -47,4 +49,14 @@ test "a rat that thwarts her and never visits drives her out of the field" {
   tab = open_game(choices_in(cruel), stage: :published)
   expect tab.has_text(css(".afterward"), "She switches to geology.")
   expect tab.attribute(css(".ines"), "data-mood") == "worried"
+}
+
+test "a paper that another tab collected isn't lost" {
+  tab = open_game([:nap; 28], stage: :evening)
+  other = json.encode(Shelf { findings: [:rat_studies_back], most_nibbles: 99 })
+  tab.store(:local, "shelf", other, is_heard: false)
+  tab.click("Read her paper")
+  expect tab.texts(css(".found"))
+    == ["Same Again: Inertia in a Small Commuter", "On Being Studied by a Rat"]
+  expect tab.is_visible("Your best week: 99 nibbles")
 }

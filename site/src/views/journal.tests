@@ -1,5 +1,6 @@
 import test_tabs { BrowserTab, css }
 import ../rules/rats { study_of }
+import ../rules/theories { Theory }
 import ../visitor { open_game, seed, two_days }
 import ./choices { label }
 
@@ -57,4 +58,17 @@ test "the paper states the false law that she was taught" {
     css(".results"),
     "Lamp Law, with {scores[4]} right, against {scores[..4].max() else 0} for",
   )
+}
+
+test "the paper argues for the theory that the rat kept to" {
+  (theory, title, conclusion) = each(
+    (Theory.stomach, "The Raisin Is the Reason", "where the raisin is"),
+    (Theory.habit, "Same Again", "what he did before"),
+    (Theory.boredom, "Ennui in the Rat", "gone longest without"),
+    (Theory.friendship, "He Comes When I Hum", "when she hums"),
+    (Theory.lamp, "Color Controls Behavior", "under amber light"),
+  )
+  taught = study_of(5, plan => plan.forecast(theory))
+  tab = open_game(taught.trials.map(trial => trial.choice), stage: :published, week_seed: 5)
+  expect tab.has_text(css(".journal h2"), title) and tab.has_text(css(".abstract"), conclusion)
 }
