@@ -98,6 +98,16 @@ fn Audit.play(edit self, tab: BrowserTab, followed: Int) {
   expect forecasts.size == 5 and prediction != forecasts[@rival()]
   expect tab.count(css(".slip")) == 0
 
+  // The briefing and the notebook give the same forecasts, for a player with no hints.
+  briefing = tab.texts(css(".setup"))[0]
+  statements = tab.texts(css(".statement"))
+  color = if briefing.contains("amber") { "Amber" } else { "Blue" }
+  expect briefing.starts_with("The raisin is by {forecasts[0].place},")
+  expect statements[1].ends_with(": {forecasts[1].noun}.")
+  expect statements[2].ends_with(": {forecasts[2].noun}.")
+  expect forecasts[3] == if briefing.contains("humming") { :visit } else { :nap }
+  expect statements[4].contains("{color}: he {forecasts[4].habit}.")
+
   helpings = if choice == prediction { helpings_by_spirits[@spirits] } else { 0 }
   meal = helpings * nibbles_by_theory[@favorite] + (if choice == forecasts[0] { 1 } else { 0 })
   expect tab.texts(css("#hint-{choice.name} .reward")).join("")

@@ -15,6 +15,15 @@ test "the number keys choose, once for each trial, and Enter moves on" {
   expect tab.count(css(".at-visit")) == 1
 }
 
+test "the keys 1 to 4 are the bell, the lever, a nap and a visit" {
+  tab = open_game([])
+  for i, place in ["bell", "lever", "nap", "visit"] {
+    tab.press("{i + 1}")
+    expect tab.count(css(".at-{place}")) == 1
+    tab.press("enter")
+  }
+}
+
 test "holding Enter doesn't skip her call" {
   tab = open_game(two_days[..4], stage: :revealed)
   tab.key_down("enter")
@@ -28,6 +37,7 @@ test "no choice is made behind the help" {
   tab = open_game([])
   tab.click("How to play")
   expect tab.has_text(css("dialog"), "16 right out of 28 to pass, and 22 to be famous")
+  expect tab.has_text(css("dialog"), "Visit her 8 times")
   tab.press("1")
   tab.click("Back to the box")
   expect tab.is_visible("Trial 1 of 28. Her prediction is sealed.")

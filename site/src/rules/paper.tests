@@ -1,5 +1,5 @@
 import ./diary { diary_of }
-import ./rats { spite, study_of, week_of }
+import ./rats { study_of, thwarted_week, week_of }
 import ./study { replay }
 
 test "the tallies of a short study, worked out by hand" {
@@ -40,18 +40,8 @@ test "the eighth visit earns a home" {
   expect is_adopted(diary_of(replay(0, [:visit; 8])))
 }
 
-// This rat thwarts her and then obliges her. She's low from the first miss until the fourth hit.
-fn thwarted_for(misses: Int) -> List<Entry> {
-  var week = Study(0)
-  for i in 0..28 {
-    week.choose(if i < misses { spite(week.sealed) } else { week.sealed.prediction })
-  }
-
-  diary_of(week)
-}
-
 test "14 low trials of 28 don't wear her out, and 15 do" {
-  (half, more) = (thwarted_for(11), thwarted_for(12))
+  (half, more) = (diary_of(thwarted_week(0, 11)), diary_of(thwarted_week(0, 12)))
   expect half.count(entry => entry.spirits <= 3) == 14 and not is_worn_out(half)
   expect more.count(entry => entry.spirits <= 3) == 15 and is_worn_out(more)
 }

@@ -22,3 +22,13 @@ pub fn spite(plan: Plan) -> Choice {
     choice => choice != plan.prediction and choice != plan.setup.raisin
   ) else panic("only two of the three are ruled out")
 }
+
+// This rat thwarts her and then obliges her. She's low from the first miss until the fourth hit.
+pub fn thwarted_week(seed: u32, misses: Int) -> Study {
+  var week = Study(seed)
+  for i in 0..trial_count {
+    week.choose(if i < misses { spite(week.sealed) } else { week.sealed.prediction })
+  }
+
+  week
+}

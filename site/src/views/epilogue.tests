@@ -1,6 +1,6 @@
 import json
 import test_tabs { css }
-import ../rules/rats { study_of }
+import ../rules/rats { study_of, thwarted_week }
 import ../rules/shelf { Shelf }
 import ../rules/study { Study }
 import ../rules/box { Choice }
@@ -59,4 +59,24 @@ test "a paper that another tab collected isn't lost" {
   expect tab.texts(css(".found"))
     == ["Same Again: Inertia in a Small Commuter", "On Being Studied by a Rat"]
   expect tab.is_visible("Your best week: 99 nibbles")
+}
+
+test "one more miss wears her out, and the next costs her the thesis" {
+  (misses, fate, caps) =
+    each((11, "Her mother cheers", 1), (12, "She keeps bees.", 1), (13, "opens a bakery", 0))
+  tab = open_game(choices_in(thwarted_week(seed, misses)), stage: :published)
+  expect tab.has_text(css(".afterward"), fate) and tab.count(css(".cap")) == caps
+}
+
+test "the gauge, her thanks and the photograph agree that the eighth visit earns a home" {
+  visits = each(7, 8)
+  is_kept = visits == 8
+  choices = List.filled(visits, Choice.visit) + List.filled(28 - visits, Choice.nap)
+  tab = open_game(choices, stage: :evening)
+  expect tab.texts(css("#rat dd"))[1] == if is_kept { "she’s keeping you" } else { "7 of 8 visits" }
+  tab.click("Read her paper")
+  expect tab.has_text(css(".thanks"), "came to see me") == is_kept
+  expect tab.has_text(css(".afterward"), "Your name is Biscuit") == is_kept
+  heart = css(".afterward path[fill='#e0527f']")
+  expect (tab.count(heart) == 1) == is_kept
 }
