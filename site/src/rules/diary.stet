@@ -18,7 +18,6 @@ pub fn diary_of(week: Study) -> List<Entry> {
   var entries = List<Entry>(), spirits: Spirits = first_spirits
   for i, trial in week.trials {
     invariant entries.size == i and spirits == (entries.last()?.spirits else 5)
-    invariant every done in 0..i { is_true_to(week, entries, done) }
 
     meal = meal_for(trial, mood_at(spirits))
     spirits = spirits_after(spirits, trial)

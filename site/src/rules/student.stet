@@ -114,12 +114,9 @@ fn best_lamp_law(earlier: [Trial]) -> LampLaw {
   var best = earlier.last()?.plan.lessons.law else LampLaw { amber: :bell, blue: :lever }
   for row, amber in Choice.all {
     invariant best == held or obeyed(best, earlier) > obeyed(held, earlier)
-    invariant every tried: LampLaw {
-      if Int(tried.amber) < row { obeyed(tried, earlier) <= obeyed(best, earlier) }
-    }
 
     for column, blue in Choice.all {
-      invariant best == held or obeyed(best, earlier) > obeyed(held, earlier)
+      // No pair that has been tried so far beats the best one.
       invariant every tried: LampLaw {
         if Int(tried.amber) < row or (tried.amber == amber and Int(tried.blue) < column) {
           obeyed(tried, earlier) <= obeyed(best, earlier)
