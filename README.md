@@ -13,26 +13,45 @@ It's written in Stet, whose pages are experimental. It has been tried only in Ch
 
 ## The rules that it keeps
 
-These are proved, for every seed and every week of choices. The files are in site/src/rules.
+### Proved
 
-- **Every prediction is fixed before you choose, and uses only earlier trials.** Her plan is a function of those trials and of a seed that's drawn as the week begins. The plan that's revealed is the one that was sealed, whatever you choose then or later (study.stet). A second choice in one trial changes nothing (game.stet).
-- **She favors the theory with the best record,** and seals what it expects. Her rival is the best of the others, and she never switches for a tie (student.stet). Working out a record, and what each theory learns and expects, are only tested.
-- **In every trial, the favorite and its rival expect different things.** Such a test can always be built (theories.stet, student.stet).
-- **The paper's counts match your choices exactly.** That covers how often each thing was chosen, predicted and correctly predicted, and how often she was right in all. No trial is left out or counted twice, and working out those counts never panics (paper.stet, game.stet).
-- **A visit never lowers her spirits** (mood.stet), and **adding a paper to your collection never loses another** (shelf.stet).
+These hold for every seed and every week of choices. The files are in site/src/rules.
 
-The rest is only tested: that the page shows those values and keeps the envelope shut until you choose, the charts and the paper's other numbers, moods, treats, schemes, calls, endings, saving and the keys. The tests read back a sample of the dialogue and the endings, and not every line. They play a trial with the sound on, but nobody has listened to it.
+- **Every prediction is fixed before you choose, and uses only earlier trials.** Her plan is a function of those trials and of a seed that's drawn as the week begins (study.stet). At every stage of a trial, the page is handed the plan that was sealed, whatever you choose then or later (situation.stet).
+- **She favors the theory with the best record,** and seals what it expects. Her rival is the best of the others. She never switches for a tie, and any other tie goes to the higher theory (student.stet). A record has one point for each choice that its theory expected beforehand (trials.stet).
+- **Each theory means what its name says.** Stomach expects the raisin, Habit your last choice, Boredom the one that you've left longest, and Friendship a visit if she hums and otherwise a nap. No pair fits more trials than her Lamp Law, and she keeps it on a tie (theories.stet, student.stet).
+- **In every trial, the favorite and its rival expect different things.** Such a test can always be built, and the seed only picks the setup (theories.stet, student.stet).
+- **The paper's counts match your choices exactly.** That covers how often each thing was chosen, predicted and correctly predicted, and how often she was right in all. No trial is left out or counted twice (paper.stet, game.stet).
+- **Spirits, treats, schemes and endings follow the numbers in the next section.** The claims have their own copies of those numbers, so a slip in a table is refused. A visit never lowers her spirits (mood.stet, treats.stet, diary.stet, days.stet, paper.stet).
+- **A choice answers the trial that you saw, or none.** It counts just when the saved game is the one that your tab showed and the envelope is still sealed. Moving on is dropped in a tab that's behind, and never changes a choice. A new week that's started without asking never replaces one that's under way (game.stet).
+- **Adding a paper to your collection never loses or repeats one,** and your best week never goes down (shelf.stet).
+- **Working out a game's trials, diary and paper never panics** (situation.stet, game.stet).
+
+Three claims in site/src/app.stet cover every handler: none chooses or moves on except through that comparison of games, and none calls `abandon_week` without your yes. They rely on Stet's experimental model of a page.
+
+### Where the proofs stop
+
+No claim says what a view draws, so these are only tested:
+
+- **That the page shows those values, and keeps the envelope shut until you choose.** One test plays whole weeks under two seeds, and compares each trial with a tally that it keeps from the screen alone. Others read back the charts, the paper's other numbers and the endings at their limits.
+- **That play.stet gives the rules the right games, and saves nothing else.** The tests cover reloads, two tabs, a tab that's behind, a damaged save and full storage.
+- **That each day's scheme can be won,** which is tried on generated seeds.
+- **The calls, the keys and the words.** The tests read a sample of the dialogue and the endings, and not every line. They play a trial with the sound on, but nobody has listened to it.
+
+One rule is checked at run time: a saved game whose stage doesn't fit its choices is refused as it's loaded, and you get a new week.
+
+Nothing stops you from editing your own save. And a browser has no lock on its storage, so if two tabs save within a few milliseconds, one move may be lost.
 
 ## What the brief left open
 
-- A theory scores only for what it expected beforehand. She starts with Stomach, and a tie for rival goes to the theory that's higher in the notebook.
+- A theory scores only for what it expected beforehand. She starts with Stomach, and a tie for rival, or for a new favorite, goes to the theory that's higher in the notebook.
 - The Lamp Law gives each color a different choice. She keeps the pair that she has until another fits more of the trials.
 - The seed only picks among the setups that tell her two best theories apart.
 - Her spirits run from 0 to 10, and start at 5. A correct prediction or a visit adds 1, and anything else takes off 2.
-- When she's right, you get her favorite theory's treat: three helpings if her spirits were 0 or 1, two at 2 or 3, none at 10, and otherwise one. The raisin is one more nibble.
+- When she's right, you get her favorite theory's treat: three helpings if her spirits were 0 or 1, two at 2 or 3, none at 10, and otherwise one. A helping is 1 nibble under Stomach, 2 under Habit, 3 under Boredom or Friendship, and 5 under the Lamp Law. The raisin is one more nibble.
 - With 16 right she passes, and with 22 she's famous. With 3 or fewer she finds you out. If more than half of the trials left her spirits at 3 or less, her future is a wearier one. Eight visits get you adopted.
-- Each day's scheme wins a keepsake and changes nothing else. Earlier choices can put one out of reach.
-- All of a browser's tabs play the same week, and a choice can't be taken back.
+- Each day's scheme wins a keepsake and changes nothing else. From Monday on, they ask for 2 correct predictions, a change of favorite, 3 correct, 2 visits, 15 nibbles, 2 choices that her rival theory expects, and 4 correct. Earlier choices can put one out of reach.
+- All of a browser's tabs play the same week, and a choice can't be taken back. If a tab has fallen behind, its next move only brings it up to date. It erases a week that's under way only if you confirm that.
 
 ## The code
 
@@ -42,6 +61,6 @@ The rest is only tested: that the page shows those values and keeps the envelope
 | story/ | The dialogue and the paper's words |
 | art/ | The SVG drawings |
 | views/ | The panels, each with its styles and page tests |
-| play.stet | The saved week, and what the views derive from it |
+| play.stet | The saved week, and the values that the views read |
 
 The page uses Stet's look, icons, dialogs, shortcuts and data tables. It leaves out tabs, since the notebook has to stay beside the box; toasts, since a result should stay until you move on; and tooltips, since the hints have to be compared side by side, and on a phone.
