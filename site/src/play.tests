@@ -95,6 +95,26 @@ test "a tab that's behind doesn't erase a week without asking" {
   expect tab.is_visible("Trial 3 of 28. Her prediction is sealed.")
 }
 
+test "a yes to starting over doesn't erase a week that was begun after the question" {
+  asking = open_game([:nap, :nap])
+  asking.click("New week")
+
+  playing = open_tab("/")
+  playing.click("New week")
+  playing.click("Start over")
+  playing.click("Press the lever")
+
+  asking.click("Start over")
+  expect playing.count(css(".at-lever")) == 1 and asking.count(css(".at-lever")) == 1
+}
+
+test "a tab that's behind doesn't erase a paper that it hasn't shown" {
+  tab = open_game([])
+  fall_behind(tab, saved_game([:nap; 28], stage: :published))
+  tab.click("New week")
+  expect tab.texts(css(".journal h2")) == ["Same Again: Inertia in a Small Commuter"]
+}
+
 test "if storage is full, a choice still stands and the week goes on" {
   tab = open_game([:nap])
   tab.set_storage_full(true)
