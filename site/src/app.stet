@@ -18,7 +18,9 @@ import ./views/vitals { Vitals }
 claim never uses Game.choose except [Game.choose_from]
 claim never uses Game.move_on except [Game.move_on_from]
 
-claim before play.abandon_week() { dialog.confirm returned true }
+// A week that's under way is erased only after a yes.
+claim never uses Game.abandon_from except [Game.renew_from, play.abandon_week]
+claim before play.abandon_week(_) { dialog.confirm returned true }
 
 view Page() {
   <div class="page light" on.keydown={keys.press(event)}>

@@ -29,11 +29,15 @@ fn draw_seed() -> u32 { u32.wrap(Random.below(1 << 32)) }
 
 // If another tab has begun a week that this one hasn't heard of, this one joins it instead.
 pub fn start_next_week() {
-  drawn = draw_seed()
-  @saved.change(it => it.renew(drawn))
+  (seen, drawn) = (@current, draw_seed())
+  @saved.change(it => it.renew_from(seen, drawn))
 }
 
-pub fn abandon_week() { @saved.set(Game(draw_seed())) }
+// `seen` is the game that the player was asked about, which may have moved on before they answered.
+pub fn abandon_week(seen: Game) {
+  drawn = draw_seed()
+  @saved.change(it => it.abandon_from(seen, drawn))
+}
 
 // If another tab has just moved on, a move here is dropped, since it answers a different trial.
 pub fn choose(choice: Choice) {

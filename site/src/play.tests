@@ -1,4 +1,5 @@
 import test_tabs { BrowserTab, css, open_tab }
+import ./rules/game { Stage }
 import ./visitor { open_game, saved_game }
 
 with test_tabs
@@ -113,6 +114,28 @@ test "a tab that's behind doesn't erase a paper that it hasn't shown" {
   fall_behind(tab, saved_game([:nap; 28], stage: :published))
   tab.click("New week")
   expect tab.texts(css(".journal h2")) == ["Same Again: Inertia in a Small Commuter"]
+}
+
+test "at any stage, a button in a tab that's behind only brings it up to date" {
+  set_time_limit(180s)
+  (played, stage, own_button) = each(
+    (0, Stage.choosing, "Ring the bell"),
+    (2, Stage.choosing, "Visit Ines"),
+    (2, Stage.revealed, "Next trial"),
+    (4, Stage.evening, "Sleep until Tuesday"),
+    (28, Stage.published, "Study her again"),
+  )
+  tab = open_game(List.filled(played, Choice.nap), stage: stage)
+  newer = each(
+    saved_game([], week_seed: 2),
+    saved_game([:nap; 5]),
+    saved_game([:bell; 28], stage: :published, week_seed: 2),
+  )
+  fall_behind(tab, newer)
+  tab.click(if each(true, false) { own_button } else { "New week" })
+  if tab.count(css("dialog")) > 0 { tab.click("Start over") }
+  expect tab.stored(:local, "week") == newer
+  expect tab.texts(css("main h2")) == open_tab("/").texts(css("main h2"))
 }
 
 test "if storage is full, a choice still stands and the week goes on" {

@@ -48,7 +48,7 @@ pub fn Game.move_on(edit self) {
   }
 }
 
-// The page makes its moves through the next three. `self` is the saved game, which another tab may
+// The page makes its moves through the next four. `self` is the saved game, which another tab may
 // have moved on, and `seen` is the one that the player was looking at.
 
 // Returns whether the choice counted.
@@ -75,14 +75,22 @@ pub fn Game.move_on_from(edit self, seen: Game) {
 }
 
 // This starts a new week only if nothing would be lost, so the player needn't be asked.
-pub fn Game.renew(edit self, seed: u32) {
-  claim if old @choices.size > 0 and old @stage != :published {
+pub fn Game.renew_from(edit self, seen: Game, seed: u32) {
+  claim if old self != seen or (old @choices.size > 0 and old @stage != :published) {
     identical(self, old self)
   } else {
     @seed == seed and @choices.is_empty()
   }
 
-  if not @is_under_way() { self = Game(seed) }
+  if not @is_under_way() { @abandon_from(seen, seed) }
+}
+
+pub fn Game.abandon_from(edit self, seen: Game, seed: u32) {
+  // Nothing is erased that the player hasn't seen.
+  claim if old self != seen { identical(self, old self) }
+  claim if old self == seen { @seed == seed and @choices.is_empty() }
+
+  self = Game(seed)
 }
 
 pub fn Game.is_under_way(self) -> Bool { @stage != :published and not @choices.is_empty() }

@@ -9,7 +9,8 @@ import ./schemes { Week }
 action start_over() {
   skip if running
 
-  if not play.current.is_under_way() {
+  seen = play.current
+  if not seen.is_under_way() {
     play.start_next_week()
     return
   }
@@ -20,7 +21,7 @@ action start_over() {
     accept: "Start over",
     is_destructive: true,
   )
-  if is_sure { play.abandon_week() }
+  if is_sure { play.abandon_week(seen) }
 }
 
 pub view Masthead() {
