@@ -23,11 +23,11 @@ These hold for every seed and every week of choices. The files are in site/src/r
 - **In every trial, the favorite and its rival expect different things.** Such a test can always be built, and the seed only picks the setup (theories.stet, student.stet).
 - **The paper's counts match your choices exactly.** That covers how often each thing was chosen, predicted and correctly predicted, and how often she was right in all. No trial is left out or counted twice (paper.stet, game.stet).
 - **Spirits, treats, schemes and endings follow the numbers in the next section.** The claims have their own copies of those numbers, so a slip in a table is refused. A visit never lowers her spirits (mood.stet, treats.stet, diary.stet, days.stet, paper.stet).
-- **A choice answers the trial that you saw, or none.** It counts just when the saved game is the one that your tab showed and the envelope is still sealed. Moving on is dropped in a tab that's behind, and never changes a choice. A new week that's started without asking never replaces one that's under way (game.stet).
+- **A choice answers the trial that you saw, or none.** It counts just when the saved game is the one that your tab showed and the envelope is still sealed. Moving on is dropped in a tab that's behind, and never changes a choice. A new week replaces only the game that you saw, and one that's started without asking never replaces a week that's under way (game.stet).
 - **Adding a paper to your collection never loses or repeats one,** and your best week never goes down (shelf.stet).
 - **Working out a game's trials, diary and paper never panics** (situation.stet, game.stet).
 
-Three claims in site/src/app.stet cover every handler: none chooses or moves on except through that comparison of games, and none calls `abandon_week` without your yes. They rely on Stet's experimental model of a page.
+Four claims in site/src/app.stet cover every handler: none chooses or moves on except through that comparison of games, and none uses the rule that abandons a week without your yes. They rely on Stet's experimental model of a page.
 
 ### Where the proofs stop
 
@@ -51,7 +51,7 @@ Nothing stops you from editing your own save. And a browser has no lock on its s
 - When she's right, you get her favorite theory's treat: three helpings if her spirits were 0 or 1, two at 2 or 3, none at 10, and otherwise one. A helping is 1 nibble under Stomach, 2 under Habit, 3 under Boredom or Friendship, and 5 under the Lamp Law. The raisin is one more nibble.
 - With 16 right she passes, and with 22 she's famous. With 3 or fewer she finds you out. If more than half of the trials left her spirits at 3 or less, her future is a wearier one. Eight visits get you adopted.
 - Each day's scheme wins a keepsake and changes nothing else. From Monday on, they ask for 2 correct predictions, a change of favorite, 3 correct, 2 visits, 15 nibbles, 2 choices that her rival theory expects, and 4 correct. Earlier choices can put one out of reach.
-- All of a browser's tabs play the same week, and a choice can't be taken back. If a tab has fallen behind, its next move only brings it up to date. It erases a week that's under way only if you confirm that.
+- All of a browser's tabs play the same week, and a choice can't be taken back. If a tab has fallen behind, its next move only brings it up to date. So does a yes to starting over, if another tab has played on since the question was asked.
 
 ## The code
 

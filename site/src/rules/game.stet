@@ -90,7 +90,7 @@ pub fn Game.abandon_from(edit self, seen: Game, seed: u32) {
   claim if old self != seen { identical(self, old self) }
   claim if old self == seen { @seed == seed and @choices.is_empty() }
 
-  self = Game(seed)
+  if self == seen { self = Game(seed) }
 }
 
 pub fn Game.is_under_way(self) -> Bool { @stage != :published and not @choices.is_empty() }
