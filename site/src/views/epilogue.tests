@@ -61,6 +61,19 @@ test "a paper that another tab collected isn't lost" {
   expect tab.is_visible("Your best week: 99 nibbles")
 }
 
+test "a paper that's published while storage is full is saved once there's room" {
+  tab = open_game([:nap; 28], stage: :evening)
+  tab.set_storage_full(true)
+  tab.click("Read her paper")
+  expect tab.is_visible("1 of 7 papers published")
+  tab.set_storage_full(false)
+  tab.click("Study her again")
+  tab.close()
+
+  later = open_game(choices_in(study_of(seed, plan => plan.setup.raisin)), stage: :published)
+  expect later.is_visible("2 of 7 papers published")
+}
+
 test "one more miss wears her out, and the next costs her the thesis" {
   (misses, fate, caps) =
     each((11, "Her mother cheers", 1), (12, "She keeps bees.", 1), (13, "opens a bakery", 0))
