@@ -147,6 +147,23 @@ test "if storage is full, a choice still stands and the week goes on" {
   expect tab.is_visible("Trial 3 of 28. Her prediction is sealed.")
 }
 
+test "whenever storage was full, the next move with room saves the week and the collection" {
+  set_time_limit(180s)
+  moves = ["End the day", "Read her paper", "Study her again", "Ring the bell", "Next trial"]
+  first_refused = each(0..4)
+  last_refused = each(first_refused..4)
+  tab = open_game([:nap; 28], stage: :revealed)
+  for i, move in moves[..=last_refused + 1] {
+    tab.set_storage_full(first_refused <= i <= last_refused)
+    tab.click(move)
+  }
+
+  shown = tab.texts(css("main"))
+  tab.reload()
+  expect tab.texts(css("main")) == shown
+  expect tab.stored(:local, "shelf") == `{"findings":[{"law":"habit"}],"most_nibbles":22}`
+}
+
 test "each new week draws a seed of its own" {
   tab = open_game([])
   var weeks = Set.of([tab.stored(:local, "week")])
