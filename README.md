@@ -62,5 +62,6 @@ Nothing stops you from editing your own save. And a browser has no lock on its s
 | art/ | The SVG drawings |
 | views/ | The panels, each with its styles and page tests |
 | play.stet | The saved week, and the values that the views read |
+| collection.stet | The saved papers |
 
 The page uses Stet's look, icons, dialogs, shortcuts and data tables. It leaves out tabs, since the notebook has to stay beside the box; toasts, since a result should stay until you move on; and tooltips, since the hints have to be compared side by side, and on a phone.

@@ -1,11 +1,10 @@
 // What became of them, and the papers that are still to be written.
-import storage
 import ../art/portrait { Portrait }
+import ../collection
 import ../play
 import ../rules/days { Day }
 import ../rules/diary { nibbles_in }
 import ../rules/paper { Finding, Paper, all_findings, is_adopted, is_worn_out }
-import ../rules/shelf { Shelf }
 import ../story/article
 import ../story/fates
 import ./schemes { KeepsakeIcon }
@@ -32,17 +31,11 @@ pub view Epilogue(paper: Paper) {
       }
     </ul>
   </section>
-  <Collection finding={paper.finding()} nibbles={@nibbles}/>
+  <Collection/>
 }
 
-view Collection(finding: Finding, nibbles: Int) {
-  live shelf = storage.slot("shelf", Shelf {})
-  live found = @shelf.value.findings
-
-  task shelve {
-    (published, eaten) = (finding, nibbles)
-    @shelf.change(it => it.add(published, eaten))
-  }
+view Collection() {
+  live found = collection.findings
 
   <section class="collection">
     <h2>"{@found.size} of {all_findings.size} papers published"</h2>
@@ -53,7 +46,7 @@ view Collection(finding: Finding, nibbles: Int) {
         </li>
       }
     </ul>
-    <p>"Your best week: {@shelf.value.most_nibbles.with_noun("nibble", "nibbles")}"</p>
+    <p>"Your best week: {collection.most_nibbles.with_noun("nibble", "nibbles")}"</p>
     <button class="primary" on.click={play.start_next_week()}>"Study her again"</button>
   </section>
 }

@@ -1,0 +1,26 @@
+// The papers that the player has collected. They're kept here and not in the ending's view, so that
+// one that couldn't be saved outlasts its week.
+import storage
+import ./play
+import ./rules/diary { nibbles_in }
+import ./rules/shelf { Shelf }
+
+live saved = storage.slot("shelf", Shelf {})
+
+pub live findings = @saved.value.findings
+pub live most_nibbles = @saved.value.most_nibbles
+
+task shelve {
+  restart on play.current
+
+  if play.current.stage == :published {
+    (finding, nibbles) = (play.current.paper().finding(), nibbles_in(play.entries))
+    @saved.change(it => it.add(finding, nibbles))
+  } else if @saved.has_failed {
+    // Storage was full, so each move tries again.
+    unsaved = @saved.value
+    @saved.change(it => {
+      for finding in unsaved.findings { it.add(finding, unsaved.most_nibbles) }
+    })
+  }
+}
