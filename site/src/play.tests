@@ -1,4 +1,4 @@
-import test_tabs { BrowserTab, css, open_tab }
+import test_tabs { BrowserTab, TabStorageArea, css, open_tab }
 import ./rules/game { Stage }
 import ./visitor { open_game, saved_game }
 
@@ -162,6 +162,25 @@ test "whenever storage was full, the next move with room saves the week and the 
   tab.reload()
   expect tab.texts(css("main")) == shown
   expect tab.stored(:local, "shelf") == `{"findings":[{"law":"habit"}],"most_nibbles":22}`
+}
+
+test "all that the page saves is in the area that outlasts a crash" {
+  tab = open_game([:nap; 27])
+  before = kept_elsewhere(tab)
+  for control in [
+    "Hints", "Take a nap", "End the day", "Read her paper", "Study her again", "New week", "Sound",
+  ] {
+    tab.click(control)
+    expect (control, kept_elsewhere(tab)) == (control, before)
+  }
+
+  expect tab.stored_keys(:unsent).sorted() == ["hints", "shelf", "sound", "week"]
+}
+
+fn kept_elsewhere(tab: BrowserTab) -> List<Text?> {
+  [TabStorageArea.local, :session, :device, :tab].flat_map(
+    area => tab.stored_keys(area).map(key => tab.stored(area, key))
+  )
 }
 
 test "each new week draws a seed of its own" {
