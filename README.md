@@ -2,10 +2,10 @@
 
 You are a laboratory rat. Ines has one week to predict you, or there's no thesis. In each of 28 trials she seals a prediction, and you ring the bell, press the lever, take a nap or visit her. Her notebook, her experiments and her nightly call home follow whichever of her five theories is winning. You can teach her a false law about the lamp and live on Gruyère, or rescue her thesis, or be so unpredictable that she finds you out. The week ends with her paper, and there are seven to collect.
 
-Click a choice or press 1 to 4, and press Enter to move on. The hints show which theories expect each choice, so turn them off to work out the envelope yourself. The week is saved in your browser.
+Click a choice or press 1 to 4, and press Enter to move on. The hints show which theories expect each choice, so turn them off to work out the envelope yourself. The week and your papers are saved in your browser, and outlast its crash.
 
     stet run --watch    # serves the page, and needs Node 22.15 or later
-    stet test           # some of the tests need Chromium
+    stet test --scripts # some of the tests need Chromium
     stet prove
     stet release        # writes the site to site/dist
 
@@ -34,7 +34,8 @@ Four claims in site/src/app.stet cover every handler: none chooses or moves on e
 No claim says what a view draws, so these are only tested:
 
 - **That the page shows those values, and keeps the envelope shut until you choose.** One test plays whole weeks under two seeds, and compares each trial with a tally that it keeps from the screen alone. Others read back the charts, the paper's other numbers and the endings at their limits.
-- **That play.stet gives the rules the right games, and saves nothing else.** The tests cover reloads, two tabs, a tab that's behind, a damaged save and full storage.
+- **That play.stet gives the rules the right games, and saves nothing else.** The tests cover reloads, two tabs, a tab that's behind at each stage, and a damaged save.
+- **That each paper reaches your collection, and that what's saved is kept.** The tests cover full storage and an earlier version's saves, and test/crash.mjs kills a real browser during a week and after it.
 - **That each day's scheme can be won,** which is tried on generated seeds.
 - **The calls, the keys and the words.** The tests read a sample of the dialogue and the endings, and not every line. They play a trial with the sound on, but nobody has listened to it.
 
@@ -52,6 +53,8 @@ Nothing stops you from editing your own save. And a browser has no lock on its s
 - With 16 right she passes, and with 22 she's famous. With 3 or fewer she finds you out. If more than half of the trials left her spirits at 3 or less, her future is a wearier one. Eight visits get you adopted.
 - Each day's scheme wins a keepsake and changes nothing else. From Monday on, they ask for 2 correct predictions, a change of favorite, 3 correct, 2 visits, 15 nibbles, 2 choices that her rival theory expects, and 4 correct. Earlier choices can put one out of reach.
 - All of a browser's tabs play the same week, and a choice can't be taken back. If a tab has fallen behind, its next move only brings it up to date. So does a yes to starting over, if another tab has played on since the question was asked.
+- If storage is full, the page says so and plays on. The next move that finds room saves the week and any new paper.
+- What was saved before the page used Stet's `:unsent` area is carried over, and left where it was. So going back to such a version shows the game as that version last had it.
 
 ## The code
 

@@ -5,7 +5,9 @@ import ./play
 import ./rules/diary { nibbles_in }
 import ./rules/shelf { Shelf }
 
-live saved = storage.slot("shelf", Shelf {})
+// This is saved and carried over as the week is, in play.stet.
+live carried_over = storage.slot("shelf", Shelf {})
+live saved = storage.slot("shelf", @carried_over.value, area: :unsent)
 
 pub live findings = @saved.value.findings
 pub live most_nibbles = @saved.value.most_nibbles

@@ -8,7 +8,10 @@ import ./rules/situation { situation_in }
 import ./sounds
 
 var first_game = Game(draw_seed())
-live saved = storage.slot("week", @first_game)
+
+// Only :unsent outlasts a browser's crash. Earlier versions saved in :local, which is still read.
+live carried_over = storage.slot("week", @first_game)
+live saved = storage.slot("week", @carried_over.value, area: :unsent)
 
 pub live current = @saved.value
 live on_show = situation_in(@current)
@@ -22,7 +25,7 @@ pub live plan = @on_show.plan
 
 // Without this, a reload before the first choice would seal a different envelope.
 task save_first_game {
-  if @saved.found is none { @saved.set(@first_game) }
+  if @saved.found is none { @saved.set(@current) }
 }
 
 fn draw_seed() -> u32 { u32.wrap(Random.below(1 << 32)) }

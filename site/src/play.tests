@@ -1,4 +1,4 @@
-import test_tabs { BrowserTab, TabStorageArea, css, open_tab }
+import test_tabs { BrowserTab, TabStorageArea, css, open_blank_tab, open_tab }
 import ./rules/game { Stage }
 import ./visitor { open_game, saved_game }
 
@@ -6,9 +6,9 @@ with test_tabs
 
 test "a reload neither reseals an envelope nor takes back a choice" {
   tab = open_tab("/")
-  first = tab.stored(:local, "week")
+  first = tab.stored(:unsent, "week")
   tab.reload()
-  expect first is not none and tab.stored(:local, "week") == first
+  expect first is not none and tab.stored(:unsent, "week") == first
 
   tab.click("Take a nap")
   shown = tab.screen()
@@ -28,7 +28,7 @@ test "two tabs play one week" {
 
 test "a damaged save gives a new week" {
   tab = open_game([:nap])
-  tab.store(:local, "week", each("not json", `{"seed":1,"choices":[],"stage":"published"}`))
+  tab.store(:unsent, "week", each("not json", `{"seed":1,"choices":[],"stage":"published"}`))
   tab.reload()
   expect tab.is_visible("Trial 1 of 28. Her prediction is sealed.")
   tab.click("Take a nap")
@@ -55,7 +55,7 @@ test "sound is off until it's asked for, and a trial plays with it on" {
 }
 
 // Another tab saves this game while this one is frozen, so this one doesn't hear of it.
-fn fall_behind(tab: BrowserTab, newer: Str) { tab.store(:local, "week", newer, is_heard: false) }
+fn fall_behind(tab: BrowserTab, newer: Str) { tab.store(:unsent, "week", newer, is_heard: false) }
 
 test "a choice from a tab that's behind is dropped, and the tab catches up" {
   tab = open_game([:nap])
@@ -63,10 +63,10 @@ test "a choice from a tab that's behind is dropped, and the tab catches up" {
   fall_behind(tab, newer)
   expect tab.is_visible("Trial 2 of 28. Her prediction is sealed.")
   if each(true, false) { tab.click("Ring the bell") } else { tab.press("1") }
-  expect tab.stored(:local, "week") == newer
+  expect tab.stored(:unsent, "week") == newer
   expect tab.is_visible("Trial 3 of 28. Her prediction is sealed.")
   tab.click("Press the lever")
-  expect tab.stored(:local, "week") == saved_game([:nap, :nap, :lever], stage: :revealed)
+  expect tab.stored(:unsent, "week") == saved_game([:nap, :nap, :lever], stage: :revealed)
 }
 
 test "a choice doesn't answer the same trial of another week" {
@@ -74,7 +74,7 @@ test "a choice doesn't answer the same trial of another week" {
   newer = saved_game([:nap], week_seed: 2)
   fall_behind(tab, newer)
   tab.click("Ring the bell")
-  expect tab.stored(:local, "week") == newer
+  expect tab.stored(:unsent, "week") == newer
 }
 
 test "a tab that's behind doesn't skip a result that it hasn't shown" {
@@ -82,7 +82,7 @@ test "a tab that's behind doesn't skip a result that it hasn't shown" {
   newer = saved_game([:nap, :bell], stage: :revealed)
   fall_behind(tab, newer)
   tab.click("Next trial")
-  expect tab.stored(:local, "week") == newer
+  expect tab.stored(:unsent, "week") == newer
   expect tab.is_visible("She wrote “Nap”. You chose “Bell”.")
 }
 
@@ -92,7 +92,7 @@ test "a tab that's behind doesn't erase a week without asking" {
   newer = saved_game([:bell, :lever], week_seed: 2)
   fall_behind(tab, newer)
   tab.click(button)
-  expect tab.stored(:local, "week") == newer
+  expect tab.stored(:unsent, "week") == newer
   expect tab.is_visible("Trial 3 of 28. Her prediction is sealed.")
 }
 
@@ -134,7 +134,7 @@ test "at any stage, a button in a tab that's behind only brings it up to date" {
   fall_behind(tab, newer)
   tab.click(if each(true, false) { own_button } else { "New week" })
   if tab.count(css("dialog")) > 0 { tab.click("Start over") }
-  expect tab.stored(:local, "week") == newer
+  expect tab.stored(:unsent, "week") == newer
   expect tab.texts(css("main h2")) == open_tab("/").texts(css("main h2"))
 }
 
@@ -161,7 +161,7 @@ test "whenever storage was full, the next move with room saves the week and the 
   shown = tab.texts(css("main"))
   tab.reload()
   expect tab.texts(css("main")) == shown
-  expect tab.stored(:local, "shelf") == `{"findings":[{"law":"habit"}],"most_nibbles":22}`
+  expect tab.stored(:unsent, "shelf") == `{"findings":[{"law":"habit"}],"most_nibbles":22}`
 }
 
 test "all that the page saves is in the area that outlasts a crash" {
@@ -183,16 +183,33 @@ fn kept_elsewhere(tab: BrowserTab) -> List<Text?> {
   )
 }
 
+test "what an earlier version saved is carried over, and doesn't undo later play" {
+  tab = open_blank_tab()
+  tab.store(:local, "week", saved_game([:nap; 28], stage: :evening))
+  tab.store(:local, "shelf", `{"findings":[{"law":"lamp"}],"most_nibbles":99}`)
+  tab.store(:local, "hints", "false")
+  tab.store(:local, "sound", "true")
+  tab.visit("/")
+  expect not tab.is_checked("Hints") and tab.is_checked("Sound")
+  tab.click("Read her paper")
+  expect tab.is_visible("2 of 7 papers published") and tab.is_visible("Your best week: 99 nibbles")
+
+  tab.click("Study her again")
+  tab.click("Hints")
+  tab.reload()
+  expect tab.is_visible("Trial 1 of 28. Her prediction is sealed.") and tab.is_checked("Hints")
+}
+
 test "each new week draws a seed of its own" {
   tab = open_game([])
-  var weeks = Set.of([tab.stored(:local, "week")])
+  var weeks = Set.of([tab.stored(:unsent, "week")])
   for _ in 0..2 {
     tab.click("New week")
-    weeks.add(tab.stored(:local, "week"))
+    weeks.add(tab.stored(:unsent, "week"))
     tab.click("Take a nap")
     tab.click("New week")
     tab.click("Start over")
-    weeks.add(tab.stored(:local, "week"))
+    weeks.add(tab.stored(:unsent, "week"))
   }
 
   expect weeks.size == 5

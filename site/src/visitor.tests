@@ -1,6 +1,6 @@
 // Helpers for the page tests.
 import json
-import test_tabs { BrowserTab, open_blank_tab }
+import test_tabs { BrowserTab, open_tab }
 import ./rules/box { Choice }
 import ./rules/game { Game, Stage }
 
@@ -20,9 +20,15 @@ pub fn saved_game(choices: [Choice], stage: Stage = :choosing, week_seed: u32 = 
 }
 
 pub fn open_game(choices: [Choice], stage: Stage = :choosing, week_seed: u32 = seed) -> BrowserTab {
-  tab = open_blank_tab()
-  tab.store(:local, "week", saved_game(choices, stage: stage, week_seed: week_seed))
-  tab.visit("/")
+  // A test can reach :unsent only once the page is open.
+  tab = open_tab("/")
+  tab.store(
+    :unsent,
+    "week",
+    saved_game(choices, stage: stage, week_seed: week_seed),
+    is_heard: false,
+  )
+  tab.reload()
   tab
 }
 
