@@ -24,6 +24,13 @@ test "the keys 1 to 4 are the bell, the lever, a nap and a visit" {
   }
 }
 
+test "Enter still moves on after a click on her notebook" {
+  tab = open_game([:nap], stage: :revealed)
+  tab.click(css(".margin-note"))
+  tab.press("enter")
+  expect tab.is_visible("Trial 2 of 28. Her prediction is sealed.")
+}
+
 test "holding Enter doesn't skip her call" {
   tab = open_game(two_days[..4], stage: :revealed)
   tab.key_down("enter")
