@@ -1,4 +1,5 @@
-import test_tabs { css }
+import test_tabs { css, role }
+import ./rules/game { Stage }
 import ./visitor { open_game, two_days }
 
 with test_tabs
@@ -29,6 +30,28 @@ test "Enter still moves on after a click on her notebook" {
   tab.click(css(".margin-note"))
   tab.press("enter")
   expect tab.is_visible("Trial 2 of 28. Her prediction is sealed.")
+}
+
+test "wherever the last click was, Enter moves on by just one step" {
+  set_time_limit(180s)
+  (played, stage, next) = each(
+    (1, Stage.revealed, "Trial 2 of 28."),
+    (4, Stage.revealed, "Monday night."),
+    (4, Stage.evening, "Trial 5 of 28."),
+  )
+  tab = open_game(two_days[..played], stage: stage)
+  tab.click(each(css("h1"), css(".bench h2"), css(".scheme"), role(:switch, "Hints")))
+  tab.press("enter")
+  expect tab.has_text(css(".bench h2"), next)
+}
+
+test "Enter on another control presses that one, and doesn't move on" {
+  tab = open_game([:nap; 28], stage: :evening)
+  tab.press_in("How to play", "enter")
+  tab.press_in("Back to the box", "enter")
+  tab.press_in("Read her paper", "enter")
+  tab.press_in("Appendix: every trial", "enter")
+  expect tab.count(css("details[open]")) == 1
 }
 
 test "holding Enter doesn't skip her call" {
