@@ -23,4 +23,13 @@ pub fn press(event: KeyEvent) {
   if event.repeat and event.key == "Enter" { event.prevent_default() }
   if event.repeat { return }
   if @listener.press(event, @commands) is some(choice) { play.choose(choice) }
+  if event.key == "Enter" and not is_on_button() {
+    // The same Enter would otherwise go on to press the button that appears next.
+    event.prevent_default()
+    play.move_on()
+  }
+}
+
+fn is_on_button() -> Bool {
+  Window.find("button, summary", "").any(((_, has_focus)) => has_focus)
 }
