@@ -54,6 +54,14 @@ test "every screen fits a phone" {
   }
 }
 
+test "on a phone, a second week begins with its first trial in view" {
+  set_time_limit(120s)
+  tab = open_game([:nap; 28], stage: :published)
+  tab.resize(375, 667)
+  tab.click("Study her again")
+  expect 0.0 <= tab.bounding_box(css(".report h2")).y < 667.0
+}
+
 test "the page survives a rat on the keyboard" {
   set_time_limit(120s)
   open_game(two_days + two_days + two_days).run_random_steps(120)
