@@ -62,6 +62,19 @@ test "on a phone, a second week begins with its first trial in view" {
   expect 0.0 <= tab.bounding_box(css(".report h2")).y < 667.0
 }
 
+test "in any window, each move leaves the heading of what comes next in view" {
+  set_time_limit(180s)
+  (width, height) = each((667, 375), (320, 568), (1366, 650))
+  tab = open_game([:nap; 27], stage: :revealed)
+  tab.resize(width, height)
+  for move in ["Next trial", "Visit Ines", "End the day", "Read her paper", "Study her again"] {
+    tab.click(move)
+    wait(1s)
+    heading = tab.bounding_box(css(".bench h2, .journal h2"))
+    expect (move, 0.0 < heading.y + heading.height / 2.0 < F64(height)) == (move, true)
+  }
+}
+
 test "the page survives a rat on the keyboard" {
   set_time_limit(120s)
   open_game(two_days + two_days + two_days).run_random_steps(120)
