@@ -23,6 +23,20 @@ claim never uses Game.abandon_from except [Game.renew_from, play.abandon_week]
 claim before play.abandon_week(_) { dialog.confirm returned true }
 
 view Page() {
+  var opened_on = play.current
+
+  // On a small screen, a move can leave what comes next above the window. The paper's title takes
+  // the focus, which scrolls to it.
+  task keep_up {
+    restart on play.current
+
+    if play.current != @opened_on and play.current.stage != :published {
+      Window.scroll_into_view(
+        if play.current.stage == :evening { "evening-title" } else { "report" }
+      )
+    }
+  }
+
   <div class="page light" on.keydown={keys.press(event)}>
     <Masthead/>
     <main class="lab">

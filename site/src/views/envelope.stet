@@ -18,7 +18,7 @@ pub view Envelope() {
       <div class="pocket"></div>
       <div class="seal">"{@number}"</div>
     </div>
-    <div class="report" role="status">
+    <div id="report" class="report" role="status">
       if play.outcome is some(entry) {
         <Outcome entry={entry}/>
       } else {
