@@ -24,6 +24,7 @@ These hold for every seed and every week of choices. The files are in site/src/r
 - **The paper's counts match your choices exactly.** That covers how often each thing was chosen, predicted and correctly predicted, and how often she was right in all. No trial is left out or counted twice (paper.stet, game.stet).
 - **Spirits, treats, schemes and endings follow the numbers in the next section.** The claims have their own copies of those numbers, so a slip in a table is refused. A visit never lowers her spirits (mood.stet, treats.stet, diary.stet, days.stet, paper.stet).
 - **A choice answers the trial that you saw, or none.** It counts just when the saved game is the one that your tab showed and the envelope is still sealed. Moving on is dropped in a tab that's behind, and never changes a choice. A new week replaces only the game that you saw, and one that's started without asking never replaces a week that's under way (game.stet).
+- **The week runs in order.** Each day has four trials, and the last of them always leads to her call (game.stet).
 - **Adding a paper to your collection never loses or repeats one,** and your best week never goes down (shelf.stet).
 - **Working out a game's trials, diary and paper never panics** (situation.stet, game.stet).
 

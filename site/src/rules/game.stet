@@ -41,6 +41,13 @@ pub fn Game.choose(edit self, choice: Choice) {
 pub fn Game.move_on(edit self) {
   claim @seed == old @seed and @choices == old @choices
 
+  // Every fourth result leads to her call, and nothing leads back to one that has been read.
+  claim if old @stage == :revealed and @choices.size % 4 == 0 {
+    @stage == :evening
+  } else if old @stage is :revealed | :evening {
+    @stage is :choosing | :published
+  }
+
   match @stage {
     :revealed => @stage = if @choices.size % trials_a_day == 0 { :evening } else { :choosing }
     :evening => @stage = if @choices.size == trial_count { :published } else { :choosing }
@@ -103,7 +110,11 @@ pub fn Game.trial_number(self) -> Int {
   if @stage == :choosing { @choices.size + 1 } else { @choices.size }
 }
 
-pub fn Game.day(self) -> Day { day_of(@trial_number()) }
+pub fn Game.day(self) -> Day {
+  claim 4 * Int(result) < @trial_number() <= 4 * Int(result) + 4
+
+  day_of(@trial_number())
+}
 
 pub fn Game.study(self) -> Study {
   // The stage has no say, so opening an envelope or moving on can't change what's in one.
