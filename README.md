@@ -4,12 +4,18 @@ You are a laboratory rat. Ines has one week to predict you, or there's no thesis
 
 Click a choice or press 1 to 4, and press Enter to move on. The hints show which theories expect each choice, so turn them off to work out the envelope yourself. The week and your papers are saved in your browser, and outlast its crash.
 
-    stet run --watch    # serves the page, and needs Node 22.15 or later
-    stet test --scripts # some of the tests need Chromium
+    stet run --watch     # serves the page, and needs Node 22.15 or later
+    stet test --scripts  # some of the tests need Chromium
     stet prove
-    stet release        # writes the site to site/dist
+    stet release         # writes the site to site/dist
 
 It's written in Stet, whose pages are experimental. It has been tried only in Chromium.
+
+## Questions for the owner
+
+- **Should a scheme that's out of reach say so?** It's shown like any other. A rat that always proves her right can't win Friday's 15 nibbles (in 100 seeds of 100), since she's too smug to feed it.
+- **Is it enough that the last of two tabs wins?** If both choose within a few milliseconds, each shows its own result, and then both settle on one. Ruling that out needs a lock between tabs, which every move would wait for.
+- **May a player edit their own save?** They can, and so take back a choice. Only a server could stop that.
 
 ## The rules that it keeps
 
@@ -19,7 +25,7 @@ These hold for every seed and every week of choices. The files are in site/src/r
 
 - **Every prediction is fixed before you choose, and uses only earlier trials.** Her plan is a function of those trials and of a seed that's drawn as the week begins (study.stet). At every stage of a trial, the page is handed the plan that was sealed, whatever you choose then or later (situation.stet).
 - **She favors the theory with the best record,** and seals what it expects. Her rival is the best of the others. She never switches for a tie, and any other tie goes to the higher theory (student.stet). A record has one point for each choice that its theory expected beforehand (trials.stet).
-- **Each theory means what its name says.** Stomach expects the raisin, Habit your last choice, Boredom the one that you've left longest, and Friendship a visit if she hums and otherwise a nap. No pair fits more trials than her Lamp Law, and she keeps it on a tie (theories.stet, student.stet).
+- **Each theory means what its name says.** Stomach expects the raisin, Habit your last choice, Boredom the one that you've left longest, and Friendship a visit if she hums and otherwise a nap. No pair of different choices fits more trials than her Lamp Law, and she keeps it on a tie (theories.stet, student.stet).
 - **In every trial, the favorite and its rival expect different things.** Such a test can always be built, and the seed only picks the setup (theories.stet, student.stet).
 - **The paper's counts match your choices exactly.** That covers how often each thing was chosen, predicted and correctly predicted, and how often she was right in all. No trial is left out or counted twice (paper.stet, game.stet).
 - **Spirits, treats, schemes and endings follow the numbers in the next section.** The claims have their own copies of those numbers, so a slip in a table is refused. A visit never lowers her spirits (mood.stet, treats.stet, diary.stet, days.stet, paper.stet).
@@ -38,15 +44,17 @@ No claim says what a view draws, so these are only tested:
 - **That play.stet gives the rules the right games, and saves nothing else.** The tests cover reloads, two tabs, a tab that's behind at each stage, and a damaged save.
 - **That each paper reaches your collection, and that what's saved is kept.** The tests cover full storage and an earlier version's saves, and test/crash.mjs kills a real browser during a week and after it.
 - **That each day's scheme can be won,** which is tried on generated seeds.
+- **That each move leaves what comes next in view,** which is tried in three sizes of window.
 - **The calls, the keys and the words.** The tests read a sample of the dialogue and the endings, and not every line. They play a trial with the sound on, but nobody has listened to it.
 
 One rule is checked at run time: a saved game whose stage doesn't fit its choices is refused as it's loaded, and you get a new week.
 
-Nothing stops you from editing your own save. And a browser has no lock on its storage, so if two tabs save within a few milliseconds, one move may be lost.
+The claims about tabs take it that one saves at a time. A browser has no lock on its storage, so if two save within a few milliseconds, one move may be lost.
 
 ## What the brief left open
 
 - A theory scores only for what it expected beforehand. She starts with Stomach, and a tie for rival, or for a new favorite, goes to the theory that's higher in the notebook.
+- You were asleep when she first came in, so Habit begins by expecting a nap.
 - The Lamp Law gives each color a different choice. She keeps the pair that she has until another fits more of the trials.
 - The seed only picks among the setups that tell her two best theories apart.
 - Her spirits run from 0 to 10, and start at 5. A correct prediction or a visit adds 1, and anything else takes off 2.
