@@ -1,8 +1,8 @@
 # The Rat Studies Back
 
-You are a laboratory rat. Ines has one week to predict you, or there's no thesis. In each of 28 trials she seals a prediction, and you ring the bell, press the lever, take a nap or visit her. Her notebook, her experiments and her nightly call home follow whichever of her five theories is winning. You can teach her a false law about the lamp and live on Gruyère, or rescue her thesis, or be so unpredictable that she finds you out. The week ends with her paper, and there are seven to collect.
+You are a laboratory rat. Ines has one week to predict you, or there's no thesis. In each of 28 trials she seals a prediction, and you ring the bell, press the lever, take a nap or visit her. Her notebook, her experiments and her nightly call home follow whichever of her five theories is winning. You can teach her a false law about the lamp and live on Gruyère, or rescue her thesis, or be so unpredictable that she finds you out. But Professor Vetch doubts a rat that's too predictable, and his inquiries can sink her. The week ends with her paper, and there are eight to collect.
 
-Click a choice or press 1 to 4, and press Enter to move on. The hints show which theories expect each choice, so turn them off to work out the envelope yourself. The week and your papers are saved in your browser, and outlast its crash.
+Click a choice or press 1 to 4, press 5 to drop a keepsake, and press Enter to move on. The hints show which theories expect each choice and what it would do to his doubt, so turn them off to work out the envelope yourself. The week and your papers are saved in your browser, and outlast its crash.
 
     stet run --watch     # serves the page, and needs Node 22.15 or later
     stet test --scripts  # some of the tests need Chromium
@@ -11,11 +11,11 @@ Click a choice or press 1 to 4, and press Enter to move on. The hints show which
 
 It's written in Stet, whose pages are experimental. It has been tried only in Chromium.
 
-## Questions for the owner
+## Limits
 
-- **Should a scheme that's out of reach say so?** It's shown like any other. A rat that always proves her right can't win Friday's 15 nibbles (in 100 seeds of 100), since she's too smug to feed it.
-- **Is it enough that the last of two tabs wins?** If both choose within a few milliseconds, each shows its own result, and then both settle on one. Ruling that out needs a lock between tabs, which every move would wait for.
-- **May a player edit their own save?** They can, and so take back a choice. Only a server could stop that.
+- **A scheme that's out of reach doesn't say so.** It's shown like any other.
+- **The last of two tabs may win.** If both move within a few milliseconds, each shows its own result, and then both settle on one.
+- **Players may edit their own saves,** and so take back a choice or a drop.
 
 ## The rules that it keeps
 
@@ -59,11 +59,21 @@ The claims about tabs take it that one saves at a time. A browser has no lock on
 - The seed only picks among the setups that tell her two best theories apart.
 - Her spirits run from 0 to 10, and start at 5. A correct prediction or a visit adds 1, and anything else takes off 2.
 - When she's right, you get her favorite theory's treat: three helpings if her spirits were 0 or 1, two at 2 or 3, none at 10, and otherwise one. A helping is 1 nibble under Stomach, 2 under Habit, 3 under Boredom or Friendship, and 5 under the Lamp Law. The raisin is one more nibble.
-- With 16 right she passes, and with 22 she's famous. With 3 or fewer she finds you out. If more than half of the trials left her spirits at 3 or less, her future is a wearier one. Eight visits get you adopted.
-- Each day's scheme wins a keepsake and changes nothing else. From Monday on, they ask for 2 correct predictions, a change of favorite, 3 correct, 2 visits, 15 nibbles, 2 choices that her rival theory expects, and 4 correct. Earlier choices can put one out of reach.
+- With 16 right she passes, and with 22 she's famous, unless there were inquiries. With 3 or fewer she finds you out. If more than half of the trials left her spirits at 3 or less, her future is a wearier one. Eight visits get you adopted.
+- Each day's scheme wins a keepsake for your nest. From Monday on, they ask for 2 correct predictions, a change of favorite, 3 correct, 2 visits, 15 nibbles, 2 choices that her rival theory expects, and 4 correct. Earlier choices can put one out of reach.
 - All of a browser's tabs play the same week, and a choice can't be taken back. If a tab has fallen behind, its next move only brings it up to date. So does a yes to starting over, if another tab has played on since the question was asked.
 - If storage is full, the page says so and plays on. The next move that finds room saves the week and any new paper.
 - What was saved before the page used Stet's `:unsent` area is carried over, and left where it was. So going back to such a version shows the game as that version last had it.
+
+## Professor Vetch
+
+- His doubt starts each week at 0. A correct prediction adds 1, or 2 if its treat comes to 5 nibbles or more without the raisin. A wrong one takes off 2, down to 0.
+- A trial that brings his doubt to 8 or more is scored and fed as usual, and then he holds an inquiry. His doubt returns to 0, and her spirits fall to 3 if they're higher, even after a visit. She mentions it in that night's call.
+- While an envelope is sealed and his doubt is above 0, you can drop the oldest keepsake in your nest, and then another. Each takes 3 off his doubt, down to 0. It's gone from the nest, but its day still shows as won. A drop is saved as a choice is, and can't be taken back.
+- With fewer than 16 right, inquiries don't change her verdict. With 16 or more, one lets her pass but never be famous, and two or more get the paper retracted. That's the eighth paper, and it doesn't collect her theory's.
+- Her thesis panel and her calls never promise an ending that the inquiries have ruled out.
+- Neither he nor a keepsake ever changes a setup, a prediction, a theory's record or the paper's counts of choices and predictions.
+- A week that was saved before he had a part is judged by these rules, with nothing dropped. Collected papers and the best week stay. If that week had already ended, its paper is judged and collected again, so it may add the retraction or a better best week.
 
 ## The code
 
