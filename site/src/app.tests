@@ -87,6 +87,8 @@ data Audit {
   changes_of_mind: Int = 0,
   hits: Int = 0,
   spirits: Int = 5,
+  doubt: Int = 0,
+  inquiries: Int = 0,
   nibbles: Int = 0,
   slips: List<Text> = [],
 }
@@ -130,12 +132,14 @@ fn Audit.play(edit self, tab: BrowserTab, followed: Int) {
   expect statements[4].contains("{color}: he {forecasts[4].habit}.")
 
   helpings = if choice == prediction { helpings_by_spirits[@spirits] } else { 0 }
-  meal = helpings * nibbles_by_theory[@favorite] + (if choice == forecasts[0] { 1 } else { 0 })
+  treat = helpings * nibbles_by_theory[@favorite]
+  meal = treat + (if choice == forecasts[0] { 1 } else { 0 })
   expect tab.texts(css("#hint-{choice.name} .reward")).join("")
     == if meal == 0 { "" } else { "+{meal.with_noun("nibble", "nibbles")}" }
 
   tab.click(label(choice))
   @record(forecasts, choice)
+  @answer_to_professor(choice == prediction, treat)
   @nibbles += meal
   expect tab.texts(css(".slip")) == [prediction.noun]
   expect tab.texts(css(".score")) == @records.map(record => "{record} right")
@@ -156,6 +160,22 @@ fn Audit.record(edit self, forecasts: [Choice], choice: Choice) {
   if @records[@rival()] > @records[@favorite] {
     @favorite = @rival()
     @changes_of_mind += 1
+  }
+}
+
+fn Audit.answer_to_professor(edit self, was_right: Bool, treat: Int) {
+  @doubt = if not was_right {
+    max(@doubt - 2, 0)
+  } else if treat < 5 {
+    @doubt + 1
+  } else {
+    @doubt + 2
+  }
+
+  if @doubt >= 8 {
+    @inquiries += 1
+    @doubt = 0
+    @spirits = min(@spirits, 3)
   }
 }
 

@@ -161,7 +161,7 @@ test "whenever storage was full, the next move with room saves the week and the 
   shown = tab.texts(css("main"))
   tab.reload()
   expect tab.texts(css("main")) == shown
-  expect tab.stored(:unsent, "shelf") == `{"findings":[{"law":"habit"}],"most_nibbles":22}`
+  expect tab.stored(:unsent, "shelf") == `{"findings":[{"law":"habit"}],"most_nibbles":62}`
 }
 
 test "all that the page saves is in the area that outlasts a crash" {

@@ -1,12 +1,21 @@
 // What each trial meant to the two of them.
+import ./doubt { Doubt, brings_inquiry, doubt_reached, spirits_after_inquiry }
 import ./mood { Mood, Spirits, first_spirits, mood_at, spirits_after }
 import ./study { Study }
 import ./theories { Theory }
 import ./treats { Meal, meal_for }
 import ./trials { Trial }
 
-// `spirits` and `favorite` are as the trial left them.
-pub data Entry { key number: Int, trial: Trial, meal: Meal, spirits: Spirits, favorite: Theory }
+// `spirits`, `doubt` and `favorite` are as the trial left them, after any inquiry.
+pub data Entry {
+  key number: Int,
+  trial: Trial,
+  meal: Meal,
+  has_inquiry: Bool,
+  spirits: Spirits,
+  doubt: Doubt,
+  favorite: Theory,
+}
 
 pub fn Entry.mood(self) -> Mood { mood_at(@spirits) }
 pub fn Entry.changed_her_mind(self) -> Bool { @favorite != @trial.plan.favorite }
@@ -15,33 +24,53 @@ pub fn diary_of(week: Study) -> List<Entry> {
   claim result.map(entry => entry.trial) == week.trials
   claim every i in 0..result.size { is_true_to(week, result, i) }
 
-  var entries = List<Entry>(), spirits: Spirits = first_spirits
+  var entries = List<Entry>(), spirits: Spirits = first_spirits, doubt: Doubt = 0
   for i, trial in week.trials {
     invariant entries.size == i and spirits == (entries.last()?.spirits else 5)
+    invariant doubt == (entries.last()?.doubt else 0)
 
     meal = meal_for(trial, mood_at(spirits))
+    reached = doubt_reached(doubt, trial, meal)
+    has_inquiry = brings_inquiry(reached)
+    doubt = if has_inquiry { 0 } else { reached }
     spirits = spirits_after(spirits, trial)
+    if has_inquiry { spirits = min(spirits, spirits_after_inquiry) }
+
     next_plan = week.trials.get(i + 1)?.plan else week.sealed
-    entries.push(Entry { number: i + 1, trial, meal, spirits, favorite: next_plan.favorite })
+    entries.push(Entry {
+      number: i + 1,
+      trial,
+      meal,
+      has_inquiry,
+      spirits,
+      doubt,
+      favorite: next_plan.favorite,
+    })
   }
 
   entries
 }
 
-// A trial is fed by the spirits that it began with, and then changes them. The favorite that its
-// entry announces is the one that she bets on next.
+// A trial is fed by the spirits that it began with, and then changes them and his doubt. Any
+// inquiry comes last. The favorite that its entry announces is the one that she bets on next.
 spec fn is_true_to(week: Study, entries: [Entry], index: Int) -> Bool {
   require 0 <= index < entries.size
 
   entry = entries[index]
   before: Spirits = if index == 0 { 5 } else { entries[index - 1].spirits }
+  doubt_before: Doubt = if index == 0 { 0 } else { entries[index - 1].doubt }
+  reached = doubt_reached(doubt_before, entry.trial, entry.meal)
+  usual = spirits_after(before, entry.trial)
   next = if index + 1 < week.trials.size { week.trials[index + 1].plan } else { week.sealed }
   entry.number == index + 1
     and entry.meal == meal_for(entry.trial, mood_at(before))
-    and entry.spirits == spirits_after(before, entry.trial)
+    and entry.has_inquiry == (reached >= 8)
+    and entry.doubt == (if reached >= 8 { 0 } else { reached })
+    and entry.spirits == (if reached >= 8 and usual > 3 { 3 } else { usual })
     and entry.favorite == next.favorite
 }
 
 pub fn nibbles_in(entries: [Entry]) -> Int { entries.sum(entry => entry.meal.nibbles()) }
 pub fn hits_in(entries: [Entry]) -> Int { entries.count(entry => entry.trial.is_hit()) }
 pub fn visits_in(entries: [Entry]) -> Int { entries.count(entry => entry.trial.choice == :visit) }
+pub fn inquiries_in(entries: [Entry]) -> Size { entries.count(entry => entry.has_inquiry) }

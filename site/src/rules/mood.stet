@@ -24,6 +24,7 @@ pub table mood_at(spirits: Spirits) -> Mood {
   else  => :smug
 }
 
+// An inquiry may then lower them, in diary.stet.
 pub fn spirits_after(before: Spirits, trial: Trial) -> Spirits {
   // A kindness never hurts her, even when it spoils her prediction.
   claim if trial.choice == :visit { result >= before }

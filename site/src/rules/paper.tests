@@ -1,5 +1,5 @@
 import ./diary { diary_of }
-import ./rats { study_of, thwarted_week, week_of }
+import ./rats { half_low, mostly_low, scripted_week, study_of, week_of }
 import ./study { replay }
 
 test "the tallies of a short study, worked out by hand" {
@@ -41,7 +41,7 @@ test "the eighth visit earns a home" {
 }
 
 test "14 low trials of 28 don't wear her out, and 15 do" {
-  (half, more) = (diary_of(thwarted_week(0, 11)), diary_of(thwarted_week(0, 12)))
+  (half, more) = (diary_of(scripted_week(0, half_low)), diary_of(scripted_week(0, mostly_low)))
   expect half.count(entry => entry.spirits <= 3) == 14 and not is_worn_out(half)
   expect more.count(entry => entry.spirits <= 3) == 15 and is_worn_out(more)
 }

@@ -23,12 +23,18 @@ pub fn spite(plan: Plan) -> Choice {
   ) else panic("only two of the three are ruled out")
 }
 
-// This rat thwarts her and then obliges her. She's low from the first miss until the fourth hit.
-pub fn thwarted_week(seed: u32, misses: Int) -> Study {
+// This rat proves her right for each + in the script, and spites her for each -.
+pub fn scripted_week(seed: u32, script: Str) -> Study {
   var week = Study(seed)
-  for i in 0..trial_count {
-    week.choose(if i < misses { spite(week.sealed) } else { week.sealed.prediction })
+  for sign in script.bytes {
+    week.choose(if sign == '+' { week.sealed.prediction } else { spite(week.sealed) })
   }
 
   week
 }
+
+// She's right 18 times, and the last 14 trials leave her low.
+pub const half_low = "+++-++-++-++----+++-++-++-++"
+
+// She's right 16 times, and trials 13 to 27 leave her low.
+pub const mostly_low = "+++-++-++-+---++-++-----++++"

@@ -22,8 +22,10 @@ pub table treat_for(favorite: Theory) -> Treat {
 
 pub data Meal { treat: Treat, helpings: u8, has_raisin: Bool }
 
+pub fn Meal.treat_nibbles(self) -> Int { Int(@treat.nibbles) * @helpings }
+
 pub fn Meal.nibbles(self) -> Int {
-  Int(@treat.nibbles) * @helpings + (if @has_raisin { 1 } else { 0 })
+  @treat_nibbles() + (if @has_raisin { 1 } else { 0 })
 }
 
 // `feeling` is her mood as the trial began.

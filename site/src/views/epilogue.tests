@@ -1,6 +1,6 @@
 import json
 import test_tabs { css }
-import ../rules/rats { study_of, thwarted_week }
+import ../rules/rats { half_low, mostly_low, scripted_week, study_of }
 import ../rules/shelf { Shelf }
 import ../rules/study { Study }
 import ../rules/box { Choice }
@@ -10,11 +10,11 @@ with test_tabs
 
 fn choices_in(week: Study) -> List<Choice> { week.trials.map(trial => trial.choice) }
 
-test "an honest raisin chaser makes her career, and stays thin" {
+test "an honest raisin chaser makes her career, and stays sleek" {
   tab = open_game(choices_in(study_of(seed, plan => plan.setup.raisin)), stage: :published)
   expect tab.has_text(css(".afterward"), "a lab of her own") and tab.count(css(".cap")) == 1
-  expect tab.is_visible("After 33 nibbles, you are lean and principled.")
-  expect tab.has_text(css(".thanks"), "was paid 33 nibbles")
+  expect tab.is_visible("After 54 nibbles, you are sleek.")
+  expect tab.has_text(css(".thanks"), "was paid 54 nibbles")
   expect tab.texts(css(".nest li"))[..2] == ["a paper clip", "the professor’s button"]
 }
 
@@ -41,7 +41,7 @@ test "each paper is collected once, and outlasts its week" {
   second = open_game([:nap; 28], stage: :published)
   expect second.texts(css(".found"))
     == ["The Raisin Is the Reason", "Same Again: Inertia in a Small Commuter"]
-  expect second.is_visible("Your best week: 33 nibbles")
+  expect second.is_visible("Your best week: 62 nibbles")
 }
 
 test "a rat that thwarts her and never visits drives her out of the field" {
@@ -74,10 +74,13 @@ test "a paper that's published while storage is full is saved once there's room"
   expect later.is_visible("2 of 7 papers published")
 }
 
-test "one more miss wears her out, and the next costs her the thesis" {
-  (misses, fate, caps) =
-    each((11, "Her mother cheers", 1), (12, "She keeps bees.", 1), (13, "opens a bakery", 0))
-  tab = open_game(choices_in(thwarted_week(seed, misses)), stage: :published)
+test "one more low trial wears her out, and one more miss costs her the thesis" {
+  (script, fate, caps) = each(
+    (half_low, "Her mother cheers", 1),
+    (mostly_low, "She keeps bees.", 1),
+    ("+++-++-++-+---++-++------+++", "opens a bakery", 0),
+  )
+  tab = open_game(choices_in(scripted_week(seed, script)), stage: :published)
   expect tab.has_text(css(".afterward"), fate) and tab.count(css(".cap")) == caps
 }
 

@@ -19,7 +19,7 @@ test "a meal is drawn, described and added up" with test_tabs {
 }
 
 test "a smug student forgets the treat" with test_tabs {
-  tab = open_game([:nap; 9])
+  tab = open_game([:nap; 8])
   expect tab.texts(css("#mood dd")) == ["smug", "forgets treats"]
   tab.click("Take a nap")
   expect tab.has_text(css(".meal"), "forgets your treat") and tab.count(css(".helping")) == 0
