@@ -137,6 +137,8 @@ fn Audit.play(edit self, tab: BrowserTab, followed: Int) {
   expect tab.texts(css("#hint-{choice.name} .reward")).join("")
     == if meal == 0 { "" } else { "+{meal.with_noun("nibble", "nibbles")}" }
 
+  risk = tab.texts(css("#hint-{choice.name} .risk"))[0]
+  (doubt_before, inquiries_before) = (@doubt, @inquiries)
   tab.click(label(choice))
   @record(forecasts, choice)
   @answer_to_professor(choice == prediction, treat)
@@ -144,7 +146,21 @@ fn Audit.play(edit self, tab: BrowserTab, followed: Int) {
   expect tab.texts(css(".slip")) == [prediction.noun]
   expect tab.texts(css(".score")) == @records.map(record => "{record} right")
   expect tab.texts(css(".vitals .figure"))[1..]
-    == ["{@hits} right", @nibbles.with_noun("nibble", "nibbles")]
+    == ["{@doubt} of 8", "{@hits} right", @nibbles.with_noun("nibble", "nibbles")]
+  expect tab.texts(css("#doubt dd"))[1] == "{@inquiries.with_noun("inquiry", "inquiries")} so far"
+
+  // The hint came true.
+  expect risk.ends_with(
+    if @inquiries > inquiries_before {
+      "inquiry!"
+    } else if @doubt > doubt_before {
+      "+{@doubt - doubt_before}"
+    } else if @doubt < doubt_before {
+      "−{doubt_before - @doubt}"
+    } else {
+      "stays 0"
+    }
+  )
 }
 
 fn Audit.record(edit self, forecasts: [Choice], choice: Choice) {

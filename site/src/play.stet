@@ -20,6 +20,7 @@ pub live week = @on_show.week
 pub live entries = @on_show.entries
 pub live spirits = @on_show.spirits
 pub live feeling = mood_at(@spirits)
+pub live doubt = @on_show.doubt
 pub live outcome = @on_show.outcome
 pub live plan = @on_show.plan
 

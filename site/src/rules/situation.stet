@@ -1,6 +1,7 @@
 // All that the page shows of a game. It's worked out here, where claims can cover it.
 import ./box { Choice }
 import ./diary { Entry, diary_of }
+import ./doubt { Doubt }
 import ./game { Game }
 import ./mood { Spirits, first_spirits }
 import ./study { Study, envelope_is_never_swapped, replay }
@@ -10,6 +11,7 @@ pub data Situation {
   week: Study,
   entries: List<Entry>,
   spirits: Spirits,
+  doubt: Doubt,
   // The trial that has just been played, until the next one is set up.
   outcome: Entry?,
   // The plan of the trial that's on show.
@@ -20,6 +22,7 @@ pub fn situation_in(current: Game) -> Situation {
   claim result.week == replay(current.seed, current.choices)
   claim result.entries == diary_of(result.week)
   claim result.spirits == (result.entries.last()?.spirits else 5)
+  claim result.doubt == (result.entries.last()?.doubt else 0)
 
   // At every stage, the plan on show follows from the seed and the choices before that trial.
   claim result.plan == replay(current.seed, current.choices[..current.trial_number() - 1]).sealed
@@ -34,13 +37,14 @@ pub fn situation_in(current: Game) -> Situation {
   week = current.study()
   entries = diary_of(week)
   spirits = entries.last()?.spirits else first_spirits
+  doubt = entries.last()?.doubt else 0
   outcome: Entry? = if current.stage == :choosing { none } else { entries.last() }
   plan = outcome?.trial.plan else week.sealed
   if current.stage != :choosing {
     proof envelope_is_never_swapped(current.seed, current.choices, current.choices.size - 1)
   }
 
-  Situation { week, entries, spirits, outcome, plan }
+  Situation { week, entries, spirits, doubt, outcome, plan }
 }
 
 // From the player's side: whatever you choose, you're judged by the plan that you were facing.

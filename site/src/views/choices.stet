@@ -4,6 +4,7 @@ import ../play
 import ../preferences
 import ../rules/box { Choice }
 import ../rules/diary { visits_in }
+import ../rules/doubt { brings_inquiry, doubt_reached }
 import ../rules/treats { meal_for }
 import ../rules/trials { Trial }
 import ../story/temptations { temptation }
@@ -43,7 +44,10 @@ pub view Choices() {
 
 // A hint shows nothing that a careful rat couldn't work out from the notebook and the box.
 view Hint(choice: Choice) {
-  live nibbles = meal_for(Trial { plan: play.plan, choice }, play.feeling).nibbles()
+  live trial = Trial { plan: play.plan, choice }
+  live meal = meal_for(@trial, play.feeling)
+  live nibbles = @meal.nibbles()
+  live reached = doubt_reached(play.doubt, @trial, @meal)
   live backers = play.plan.backers(choice)
 
   for theory in @backers { <TheoryTag theory={theory}/> }
@@ -51,4 +55,15 @@ view Hint(choice: Choice) {
   if play.outcome is none and @nibbles > 0 {
     <span class="reward">"+{@nibbles.with_noun("nibble", "nibbles")}"</span>
   }
+  if play.outcome is none {
+    <span class="risk" class.warning={brings_inquiry(@reached)}>
+      {describe_risk(play.doubt, @reached)}
+    </span>
+  }
+}
+
+fn describe_risk(doubt: Int, reached: Size) -> Text {
+  if reached == doubt { return "Doubt stays {doubt}" }
+  if reached < doubt { return "Doubt −{doubt - reached}" }
+  "Doubt +{reached - doubt}{if brings_inquiry(reached) { ": inquiry!" } else { "" }}"
 }

@@ -9,10 +9,10 @@ test "the hints say which theories expect each choice, and what it would earn" {
     == ["The raisin is by the bell, the lamp is amber, and she is humming."]
   expect tab.attribute(css(".raisin"), "data-place") == "bell"
   expect tab.attribute(css(".lamp"), "data-color") == "amber" and tab.count(css(".humming")) == 1
-  expect tab.texts(css("#hint-bell > *")) == ["Stomach", "+1 nibble"]
-  expect tab.texts(css("#hint-lever > *")) == ["Lamp Law"]
-  expect tab.texts(css("#hint-nap > *")) == ["Boredom", "+6 nibbles"]
-  expect tab.texts(css("#hint-visit > *")) == ["Habit", "Friendship"]
+  expect tab.texts(css("#hint-bell > *")) == ["Stomach", "+1 nibble", "Doubt stays 0"]
+  expect tab.texts(css("#hint-lever > *")) == ["Lamp Law", "Doubt stays 0"]
+  expect tab.texts(css("#hint-nap > *")) == ["Boredom", "+6 nibbles", "Doubt +2"]
+  expect tab.texts(css("#hint-visit > *")) == ["Habit", "Friendship", "Doubt stays 0"]
   expect tab.is_visible("Nudge her knuckle.")
   tab.click("Take a nap")
   expect tab.texts(css(".meal")) == ["You get 2 helpings of banana: +6 nibbles."]
@@ -24,4 +24,25 @@ test "hints that are turned off stay off" {
   tab.click("Hints")
   tab.reload()
   expect tab.count(css(".hint > *")) == 0
+}
+
+test "the hints say what each choice would do to his doubt, and warn of an inquiry" {
+  (naps, at_nap, elsewhere) = each(
+    (2, "Doubt +1", "Doubt −1"),
+    (7, "Doubt +1", "Doubt −2"),
+    (8, "Doubt +1: inquiry!", "Doubt −2"),
+  )
+  tab = open_game(List.filled(naps, Choice.nap))
+  expect tab.texts(css(".risk")) == [elsewhere, elsewhere, at_nap, elsewhere]
+  expect tab.count(css(".risk.warning")) == if naps == 8 { 1 } else { 0 }
+  tab.click("Take a nap")
+  expect tab.count(css(".risk")) == 0
+}
+
+test "with hints off, nothing says which choice would bring an inquiry" {
+  tab = open_game([:nap; 8])
+  expect tab.has_text(css(".bench"), "inquiry!")
+  tab.click("Hints")
+  expect tab.count(css(".hint > *")) == 0 and not tab.has_text(css(".bench"), "inquiry")
+  expect tab.texts(css("#doubt .figure")) == ["7 of 8"]
 }

@@ -1,12 +1,14 @@
-// How the two of them are doing: her mood, her thesis and the rat's stomach.
+// How they're all doing: her mood, the professor's doubt, her thesis and the rat's stomach.
 import ../play
-import ../rules/diary { hits_in, nibbles_in, visits_in }
+import ../rules/diary { hits_in, inquiries_in, nibbles_in, visits_in }
+import ../rules/doubt { doubt_for_inquiry }
 import ../rules/mood { Mood, top_spirits }
 import ../rules/paper { hits_for_fame, hits_to_pass, visits_to_be_adopted }
 import ../rules/study { trial_count }
 
 pub view Vitals() {
   live hits = hits_in(play.entries)
+  live inquiries: Int = inquiries_in(play.entries)
   live visits = visits_in(play.entries)
 
   <dl class="vitals">
@@ -14,6 +16,14 @@ pub view Vitals() {
       <dt>"Her mood"</dt>
       <dd class="figure">{play.feeling.name}</dd>
       <dd><Gauge value={play.spirits} top={top_spirits}/>{generosity(play.feeling)}</dd>
+    </div>
+    <div id="doubt">
+      <dt>"Vetch’s doubt"</dt>
+      <dd class="figure">"{play.doubt} of {doubt_for_inquiry}"</dd>
+      <dd>
+        <Gauge value={play.doubt} top={doubt_for_inquiry}/>
+        "{@inquiries.with_noun("inquiry", "inquiries")} so far"
+      </dd>
     </div>
     <div id="thesis">
       <dt>"Her thesis"</dt>

@@ -4,6 +4,7 @@ import ../visitor { open_game, two_days }
 test "the figures after two days" with test_tabs {
   tab = open_game(two_days)
   expect tab.texts(css("#mood dd")) == ["hopeful", "treats ×1"]
+  expect tab.texts(css("#doubt dd")) == ["2 of 8", "0 inquiries so far"]
   expect tab.texts(css("#thesis dd")) == ["4 right", "12 more to pass"]
 
   // That's a pellet, two raisins and four helpings of banana.
@@ -25,15 +26,24 @@ test "a smug student forgets the treat" with test_tabs {
   expect tab.has_text(css(".meal"), "forgets your treat") and tab.count(css(".helping")) == 0
 }
 
+test "an inquiry clears his doubt, and leaves her worried" with test_tabs {
+  tab = open_game([:nap; 8])
+  expect tab.texts(css("#doubt dd")) == ["7 of 8", "0 inquiries so far"]
+  tab.click("Take a nap")
+  expect tab.texts(css("#doubt dd")) == ["0 of 8", "1 inquiry so far"]
+  expect tab.texts(css("#mood dd")) == ["worried", "treats ×2"]
+}
+
 test "the outlook offers only what can still be reached" {
   expect outlook(10, 6) == "6 more to pass" and outlook(10, 5) == "past rescue"
   expect outlook(16, 6) == "6 more for fame" and outlook(16, 5) == "she’ll pass"
   expect outlook(22, 0) == "fame awaits"
 }
 
-test "the gauges show 6 of 10 spirits, 4 of 22 hits and 1 of 8 visits" with test_tabs {
+test "the gauges show 6 of 10 spirits, 4 of 8 doubt, 4 of 22 hits and 1 of 8 visits"
+    with test_tabs {
   tab = open_game(two_days[..7])
-  for (id, width) in [("mood", "60%"), ("thesis", "18%"), ("rat", "12%")] {
+  for (id, width) in [("mood", "60%"), ("doubt", "50%"), ("thesis", "18%"), ("rat", "12%")] {
     expect (tab.attribute(css("#{id} .gauge span"), "style") else "").contains(width)
   }
 }
