@@ -1,7 +1,7 @@
 import test_tabs { BrowserTab, css, open_tab, wait }
 import ./rules/box { Choice }
 import ./views/choices { label }
-import ./visitor { open_game, two_days }
+import ./visitor { open_game, raisin_chase, two_days }
 
 with test_tabs
 
@@ -72,6 +72,20 @@ test "in any window, each move leaves the heading of what comes next in view" {
     wait(1s)
     heading = tab.bounding_box(css(".bench h2, .journal h2"))
     expect (move, 0.0 < heading.y + heading.height / 2.0 < F64(height)) == (move, true)
+  }
+}
+
+test "in any window, an inquiry and her call about it begin in view" {
+  set_time_limit(180s)
+  (width, height) = each((667, 375), (320, 568), (1366, 650))
+  tab = open_game(raisin_chase()[..7])
+  tab.resize(width, height)
+  for (move, is_call) in [(label(raisin_chase()[7]), false), ("End the day", true)] {
+    tab.click(move)
+    wait(1s)
+    box = tab.bounding_box(if is_call { css(".evening h2") } else { css(".inquiry h3") })
+    expect (move, 0.0 < box.y + box.height / 2.0 < F64(height)) == (move, true)
+    expect not tab.overflows_horizontally(css("html"))
   }
 }
 

@@ -2,6 +2,7 @@
 import storage
 import ./preferences
 import ./rules/box { Choice }
+import ./rules/diary { inquiries_in }
 import ./rules/game { Game }
 import ./rules/mood { mood_at }
 import ./rules/situation { situation_in }
@@ -21,6 +22,7 @@ pub live entries = @on_show.entries
 pub live spirits = @on_show.spirits
 pub live feeling = mood_at(@spirits)
 pub live doubt = @on_show.doubt
+pub live inquiries = inquiries_in(@entries)
 pub live outcome = @on_show.outcome
 pub live plan = @on_show.plan
 

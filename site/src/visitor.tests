@@ -3,6 +3,7 @@ import json
 import test_tabs { BrowserTab, open_tab }
 import ./rules/box { Choice }
 import ./rules/game { Game, Stage }
+import ./rules/rats { study_of }
 
 pub const seed = 1
 
@@ -30,6 +31,11 @@ pub fn open_game(choices: [Choice], stage: Stage = :choosing, week_seed: u32 = s
   )
   tab.reload()
   tab
+}
+
+// The choices of a rat that follows the raisin all week.
+pub fn raisin_chase() -> List<Choice> {
+  study_of(seed, plan => plan.setup.raisin).trials.map(trial => trial.choice)
 }
 
 // Two days whose figures the tests have worked out by hand, from these setups:

@@ -62,16 +62,3 @@ pub view Humming() {
     <circle cx="868" cy="148" r="4"/>
   </g>
 }
-
-// Professor Vetch supervises through the window, so as not to be asked anything.
-pub view Professor() {
-  <g class="professor">
-    <path d="M38 160 q4-28 44-28 t44 28Z" fill="#7b6a4d"/>
-    <path d="M56 88 q-18 4 -8 22 h10 M108 88 q18 4 8 22 h-10" fill="#e9e6e1"/>
-    <ellipse cx="82" cy="104" rx="28" ry="33" fill="#efc7a8"/>
-    <path d="M63 91 l14 5 M101 91 l-14 5" stroke-width="4"/>
-    <path d="M71 104 h0 M93 104 h0" stroke-width="5"/>
-    <path d="M82 113 q-16 0 -20 14 q14 0 20-7 q6 7 20 7 q-4-14 -20-14Z" fill="#e9e6e1"/>
-    <path d="M70 140 l24 12 v-12 l-24 12Z" fill="#b23a31"/>
-  </g>
-}

@@ -1,6 +1,6 @@
 // Her call home at the end of each day.
 import ../rules/days { Day }
-import ../rules/diary { Entry, hits_in }
+import ../rules/diary { Entry, hits_in, inquiries_in }
 import ../rules/mood { Mood }
 import ../rules/study { trials_a_day }
 import ./sagas { Exchange, saga }
@@ -21,13 +21,24 @@ pub fn call_home(day: Day, entries: [Entry]) -> List<Line> {
 
   episode = saga(tonight.favorite)[earlier.count(night => night.favorite == tonight.favorite)]
   goodbye = goodbyes(tonight.mood())[Int(day) % 2]
-  [
+  var lines: List<Line> = [
     Line { speaker: :mom, words: greeting(day) },
     Line { speaker: :ines, words: "{news} {episode.0}" },
     Line { speaker: :mom, words: episode.1 },
-    Line { speaker: :ines, words: goodbye.0 },
-    Line { speaker: :mom, words: goodbye.1 },
   ]
+  if inquiries_in(day.entries(entries)) > 0 { lines += lines_of(confession(inquiries_in(entries))) }
+
+  lines + lines_of(goodbye)
+}
+
+fn lines_of(exchange: Exchange) -> List<Line> {
+  [Line { speaker: :ines, words: exchange.0 }, Line { speaker: :mom, words: exchange.1 }]
+}
+
+table confession(inquiries: Int) -> Exchange {
+  1    => ("Professor Vetch held an inquiry today. He says that I’m right too often.", "Nobody ever said that about him.")
+  2    => ("There was a second inquiry. He went through my sandwich.", "Give me that man’s number.")
+  else => ("We had another inquiry. I have my own mug there now.", "Well, it’s nice that you’re getting out.")
 }
 
 table greeting(day: Day) -> Str {

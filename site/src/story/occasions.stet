@@ -8,7 +8,7 @@ pub table occasion(day: Day) -> Str {
   :thursday  => "Her fellowship was turned down."
   :friday    => "The treat budget expires tonight."
   :saturday  => "Nobody’s here. Start a controversy."
-  :sunday    => "The professor is back, with a stopwatch."
+  :sunday    => "The professor has brought a stopwatch."
 }
 
 pub fn scheme(day: Day) -> Text {

@@ -2,6 +2,7 @@
 import ../rules/diary { Entry }
 import ../rules/mood { Mood }
 import ../rules/theories { Theory }
+import ./inquiries { protest }
 
 pub fn before_trial(number: Int, favorite: Theory) -> Str {
   if number == 1 {
@@ -11,7 +12,8 @@ pub fn before_trial(number: Int, favorite: Theory) -> Str {
   musings(favorite)[number % 5]
 }
 
-pub fn after_trial(entry: Entry) -> Str {
+pub fn after_trial(entry: Entry, inquiry_count: Int) -> Str {
+  if entry.has_inquiry { return protest(inquiry_count) }
   if entry.changed_her_mind() { return conversion(entry.favorite) }
   if entry.trial.is_hit() { return triumphs(entry.mood())[entry.number % 3] }
   if entry.trial.choice == :visit { return consolations[entry.number % 3] }

@@ -7,6 +7,10 @@ h2 { font-size: 1.15rem; }
 .hit { color: var(--hit); }
 .miss { color: var(--miss); }
 
+.inquiry { padding: 4px 10px; border-inline-start: 4px solid var(--miss); background: #f8dfd6; animation: arrive .4s .3s backwards; }
+h3 { color: var(--miss); font-size: 1.05rem; }
+.accusation { font: italic 1rem/1.25 var(--serif); }
+
 .envelope {
   position: relative; flex: none; width: 96px; height: 60px; border-radius: 4px;
   background: #b9935a; animation: arrive .4s ease-out; transition: translate .3s;

@@ -3,6 +3,7 @@ import ../play
 import ../rules/diary { Entry }
 import ../rules/study { trial_count, trials_a_day }
 import ../rules/trials { Plan }
+import ../story/inquiries { accusation, aftermath }
 import ./onward { Onward }
 import ./symbols { ChoiceIcon, TheoryTag }
 
@@ -64,6 +65,13 @@ view Outcome(entry: Entry) {
   <p class="meal">{describe_meal(entry)}</p>
   if entry.changed_her_mind() {
     <p class="conversion">"She has a new favorite: " <TheoryTag theory={entry.favorite}/></p>
+  }
+  if entry.has_inquiry {
+    <div class="inquiry">
+      <h3>"Professor Vetch holds an inquiry!"</h3>
+      <p class="accusation">{accusation(play.inquiries)}</p>
+      <p>{aftermath(entry)}</p>
+    </div>
   }
 }
 

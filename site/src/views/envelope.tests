@@ -23,3 +23,20 @@ test "whatever the seed and the choice, the envelope holds what could be foresee
     tab.click("Next trial")
   }
 }
+
+test "an inquiry is a scene in its trial's result, and takes no extra click" {
+  tab = open_game([:nap; 8])
+  expect tab.count(css(".inquiry")) == 0
+  tab.click("Take a nap")
+  expect tab.is_visible("She wrote “Nap”. She was right!")
+  expect tab.texts(css(".report .inquiry > *")) == [
+    "Professor Vetch holds an inquiry!",
+    "“No honest rat is this obliging, Ms. Duarte. I shall need your notebook.”",
+    "His doubt returns to 0, and she’s left worried.",
+  ]
+  expect tab.has_text(css(".remark"), "Professor, I swear")
+  tab.click("Next trial")
+  expect tab.is_visible("Trial 10 of 28. Her prediction is sealed.")
+  tab.click("Take a nap")
+  expect tab.count(css(".inquiry")) == 0
+}

@@ -1,4 +1,5 @@
 import test_tabs { css }
+import ../rules/box { Choice }
 import ../visitor { open_game, two_days }
 
 with test_tabs
@@ -42,4 +43,16 @@ test "a double click on the evening's button makes no choice in the morning" {
   choice = tab.bounding_box("Visit Ines")
   expect choice.x < button.x + button.width / 2.0 < choice.x + choice.width
   expect choice.y < button.y + button.height / 2.0 < choice.y + choice.height
+}
+
+test "she mentions an inquiry on its own night, and on no other" {
+  (naps, said) = each(
+    (8, ""),
+    (12, "Professor Vetch held an inquiry today. He says that I’m right too often."),
+    (16, ""),
+    (20, "There was a second inquiry. He went through my sandwich."),
+    (28, "We had another inquiry. I have my own mug there now."),
+  )
+  tab = open_game(List.filled(naps, Choice.nap), stage: :evening)
+  expect tab.texts(css(".from-ines span")).filter(line => line.contains("inquiry")).join("") == said
 }

@@ -1,4 +1,5 @@
-.scene { position: relative; container-type: inline-size; overflow: hidden; border-radius: 14px; background: #cfe0d2; }
+.scene { position: relative; container-type: inline-size; overflow: hidden; border-radius: 14px; background: #cfe0d2; transition: background .6s; }
+.tense { background: #e3b3a6; }
 
 .remark {
   position: absolute; right: 21%; bottom: 61%; max-width: 30.5%; padding: 1.3cqw 1.8cqw;

@@ -2,25 +2,32 @@
 import ../art/apparatus { Apparatus }
 import ../art/food { Helpings }
 import ../art/ines { Ines }
-import ../art/room { Chalkboard, Humming, LabWindow, Professor, Worktop }
+import ../art/professor { Professor }
+import ../art/room { Chalkboard, Humming, LabWindow, Worktop }
 import ../play
 import ../rules/diary { hits_in }
+import ../rules/doubt { doubt_for_inquiry }
 import ../story/remarks
 
 pub view Scene() {
-  <div class="scene">
+  live is_inquiry = play.outcome?.has_inquiry else false
+
+  <div class="scene" class.tense={@is_inquiry}>
     <svg
       class="drawing"
       viewBox="0 0 900 420"
       role="img"
-      aria-label="Ines, looking {play.feeling.name}, watches you in a box with a bell, a lever and a bed"
+      aria-label="Professor Vetch and Ines, who looks {play.feeling.name}, watch you in a box with a bell, a lever and a bed"
     >
       <LabWindow is_night={false}/>
-      if play.current.day() is :wednesday | :sunday { <Professor/> }
       <Chalkboard
         theory={play.week.sealed.favorite}
         hits={hits_in(play.entries)}
         played={play.entries.size}
+      />
+      <Professor
+        doubt={if @is_inquiry { doubt_for_inquiry } else { play.doubt }}
+        is_inquiring={@is_inquiry}
       />
       <Apparatus plan={play.plan} choice={play.outcome?.trial.choice}/>
       <g transform="translate(782 168)"><Ines feeling={play.feeling} pose={:working}/></g>
@@ -34,7 +41,7 @@ pub view Scene() {
 
 view Remark() {
   live words: Text = if play.outcome is some(entry) {
-    remarks.after_trial(entry)
+    remarks.after_trial(entry, play.inquiries)
   } else {
     remarks.before_trial(play.current.trial_number(), play.plan.favorite)
   }

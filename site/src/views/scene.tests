@@ -26,3 +26,16 @@ test "the box is drawn as she set it up, both before and after the choice" {
     tab.click(css(".onward"))
   }
 }
+
+test "the professor looms as his doubt grows, and most of all at an inquiry" {
+  tab = open_game([:nap])
+  for doubt in 0..=8 {
+    style = tab.attribute(css(".professor"), "style") else ""
+    expect style.contains("110px {198 - 12 * doubt}px")
+    expect tab.count(css(".magnifier")) == if doubt == 8 { 1 } else { 0 }
+    while tab.count(css(".onward")) > 0 { tab.click(css(".onward")) }
+    tab.click("Take a nap")
+  }
+
+  expect (tab.attribute(css(".professor"), "style") else "").contains("110px 186px")
+}

@@ -1,6 +1,6 @@
 // How they're all doing: her mood, the professor's doubt, her thesis and the rat's stomach.
 import ../play
-import ../rules/diary { hits_in, inquiries_in, nibbles_in, visits_in }
+import ../rules/diary { hits_in, nibbles_in, visits_in }
 import ../rules/doubt { doubt_for_inquiry }
 import ../rules/mood { Mood, top_spirits }
 import ../rules/paper { hits_for_fame, hits_to_pass, visits_to_be_adopted }
@@ -8,7 +8,6 @@ import ../rules/study { trial_count }
 
 pub view Vitals() {
   live hits = hits_in(play.entries)
-  live inquiries: Int = inquiries_in(play.entries)
   live visits = visits_in(play.entries)
 
   <dl class="vitals">
@@ -22,7 +21,7 @@ pub view Vitals() {
       <dd class="figure">"{play.doubt} of {doubt_for_inquiry}"</dd>
       <dd>
         <Gauge value={play.doubt} top={doubt_for_inquiry}/>
-        "{@inquiries.with_noun("inquiry", "inquiries")} so far"
+        "{play.inquiries.with_noun("inquiry", "inquiries")} so far"
       </dd>
     </div>
     <div id="thesis">

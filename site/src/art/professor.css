@@ -1,0 +1,1 @@
+.professor { transition: translate .6s, scale .6s; }

@@ -1,0 +1,18 @@
+// What's said at an inquiry. `count` is how many there have been, with this one.
+import ../rules/diary { Entry }
+
+pub table accusation(count: Int) -> Str {
+  1    => "“No honest rat is this obliging, Ms. Duarte. I shall need your notebook.”"
+  2    => "“Again? Empty your pockets, Ms. Duarte. And have the rat empty his cheeks.”"
+  else => "“I have kept the room booked. The committee knows the way by now.”"
+}
+
+pub table protest(count: Int) -> Str {
+  1    => "Professor, I swear, he just does it! I’ve never even winked at him."
+  2    => "Not again. Couldn’t you have been wrong just once, you lovely idiot?"
+  else => "Yes, Professor. I’ll bring my own chair."
+}
+
+pub fn aftermath(entry: Entry) -> Text {
+  "His doubt returns to 0, and she’s left {entry.mood().name}."
+}
