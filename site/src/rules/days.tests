@@ -4,7 +4,7 @@ import ./rats { spite, study_of, week_of }
 import ./study { Study }
 
 fn progress_of(week: Study) -> List<Int> {
-  all = diary_of(week)
+  all = diary_of(week, [])
   Day.all.map(day => day.progress(all))
 }
 
@@ -18,13 +18,13 @@ test "a raisin chaser wins the days on which she needs to be right" (seed: u32) 
 }
 
 test "a contrarian changes her mind and backs the rival" (seed: u32) {
-  all = diary_of(study_of(seed, plan => plan.forecast(plan.rival)))
+  all = diary_of(study_of(seed, plan => plan.forecast(plan.rival)), [])
   expect Day.all.filter(day => day != :thursday and day.is_won(all)) == [Day.tuesday, Day.saturday]
 }
 
 test "only visits comfort her on Thursday" {
-  expect Day.thursday.is_won(diary_of(week_of(0, [:visit, :nap])))
-  expect Day.thursday.progress(diary_of(week_of(0, [:visit, :nap, :nap, :nap]))) == 1
+  expect Day.thursday.is_won(diary_of(week_of(0, [:visit, :nap]), []))
+  expect Day.thursday.progress(diary_of(week_of(0, [:visit, :nap, :nap, :nap]), [])) == 1
 }
 
 // What a rat does next if it has set its heart on this day's keepsake.
@@ -44,6 +44,6 @@ test "each day's scheme can be won, whatever the seed" (seed: u32) {
     var week = Study(seed)
     while not week.is_over() { week.choose(scheming(day, week)) }
 
-    expect (day, day.is_won(diary_of(week))) == (day, true)
+    expect (day, day.is_won(diary_of(week, []))) == (day, true)
   }
 }

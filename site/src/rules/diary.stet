@@ -1,6 +1,7 @@
 // What each trial meant to the two of them.
-import ./doubt { Doubt, brings_inquiry, doubt_reached, spirits_after_inquiry }
+import ./doubt { Doubt, brings_inquiry, distracted, doubt_reached, spirits_after_inquiry }
 import ./mood { Mood, Spirits, first_spirits, mood_at, spirits_after }
+import ./nest { Drop, dropped_before }
 import ./study { Study }
 import ./theories { Theory }
 import ./treats { Meal, meal_for }
@@ -20,19 +21,18 @@ pub data Entry {
 pub fn Entry.mood(self) -> Mood { mood_at(@spirits) }
 pub fn Entry.changed_her_mind(self) -> Bool { @favorite != @trial.plan.favorite }
 
-pub fn diary_of(week: Study) -> List<Entry> {
+pub fn diary_of(week: Study, drops: [Drop]) -> List<Entry> {
   claim result.map(entry => entry.trial) == week.trials
-  claim every i in 0..result.size { is_true_to(week, result, i) }
+  claim every i in 0..result.size { is_true_to(week, drops, result, i) }
 
-  var entries = List<Entry>(), spirits: Spirits = first_spirits, doubt: Doubt = 0
+  var entries = List<Entry>(), spirits: Spirits = first_spirits
   for i, trial in week.trials {
     invariant entries.size == i and spirits == (entries.last()?.spirits else 5)
-    invariant doubt == (entries.last()?.doubt else 0)
 
     meal = meal_for(trial, mood_at(spirits))
-    reached = doubt_reached(doubt, trial, meal)
+    reached = doubt_reached(doubt_after(entries, drops), trial, meal)
     has_inquiry = brings_inquiry(reached)
-    doubt = if has_inquiry { 0 } else { reached }
+    doubt: Doubt = if has_inquiry { 0 } else { reached }
     spirits = spirits_after(spirits, trial)
     if has_inquiry { spirits = min(spirits, spirits_after_inquiry) }
 
@@ -51,14 +51,23 @@ pub fn diary_of(week: Study) -> List<Entry> {
   entries
 }
 
+// His doubt once these trials are over, and any keepsakes have been dropped before the next.
+pub fn doubt_after(entries: [Entry], drops: [Drop]) -> Doubt {
+  spec dropped = drops.count(drop => drop.before_trial == entries.size + 1)
+  claim result == distracted(entries.last()?.doubt else 0, dropped)
+
+  distracted(entries.last()?.doubt else 0, dropped_before(entries.size + 1, drops).size)
+}
+
 // A trial is fed by the spirits that it began with, and then changes them and his doubt. Any
 // inquiry comes last. The favorite that its entry announces is the one that she bets on next.
-spec fn is_true_to(week: Study, entries: [Entry], index: Int) -> Bool {
+spec fn is_true_to(week: Study, drops: [Drop], entries: [Entry], index: Int) -> Bool {
   require 0 <= index < entries.size
 
   entry = entries[index]
   before: Spirits = if index == 0 { 5 } else { entries[index - 1].spirits }
-  doubt_before: Doubt = if index == 0 { 0 } else { entries[index - 1].doubt }
+  left: Doubt = if index == 0 { 0 } else { entries[index - 1].doubt }
+  doubt_before = distracted(left, drops.count(drop => drop.before_trial == index + 1))
   reached = doubt_reached(doubt_before, entry.trial, entry.meal)
   usual = spirits_after(before, entry.trial)
   next = if index + 1 < week.trials.size { week.trials[index + 1].plan } else { week.sealed }

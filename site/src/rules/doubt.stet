@@ -9,6 +9,8 @@ pub const spirits_after_inquiry: Spirits = 3
 // A treat of this many nibbles looks like a bribe.
 pub const lavish_nibbles = 5
 
+pub const relief_per_keepsake = 3
+
 // An inquiry clears his doubt, so between trials it's always short of one.
 pub type Doubt = Int where 0 <= it < doubt_for_inquiry
 
@@ -26,3 +28,9 @@ pub fn doubt_reached(before: Doubt, trial: Trial, meal: Meal) -> Size {
 }
 
 pub fn brings_inquiry(reached: Size) -> Bool { reached >= doubt_for_inquiry }
+
+pub fn distracted(before: Doubt, keepsakes: Size) -> Doubt {
+  claim result == (if before <= 3 * keepsakes { 0 } else { before - 3 * keepsakes })
+
+  max(before - relief_per_keepsake * keepsakes, 0)
+}

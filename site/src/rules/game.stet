@@ -1,7 +1,9 @@
-// Where the player is in the week. Only the choices are kept, and all else is worked out from them.
+// Where the player is in the week. Only the moves are kept, and all else is worked out from them.
 import json { Json }
 import ./box { Choice }
 import ./days { Day, day_of }
+import ./diary { Entry, diary_of, doubt_after }
+import ./nest { Drop, nest_of }
 import ./paper { Paper, write_up }
 import ./study { Study, replay, trial_count, trials_a_day }
 
@@ -11,6 +13,7 @@ pub type Game {
   pub readonly seed: u32,
   pub readonly choices: List<Choice>,
   pub readonly stage: Stage,
+  pub readonly drops: List<Drop> = [],
 }
   claim @choices.size <= trial_count
   claim match @stage {
@@ -19,6 +22,11 @@ pub type Game {
     :evening => @choices.size > 0 and @choices.size % trials_a_day == 0
     :published => @choices.size == trial_count
   }
+  // No keepsake is dropped twice, or before a trial that hasn't been set up.
+  claim every day in Day.all { @drops.count(drop => drop.keepsake == day) <= 1 }
+  claim every drop in @drops {
+    1 <= drop.before_trial <= @choices.size + (if @stage == :choosing { 1 } else { 0 })
+  }
 
 pub Game is Json
 
@@ -26,7 +34,7 @@ pub fn Game.new(seed: u32) -> Game { Game { seed, choices: [], stage: :choosing 
 
 // A choice counts only while the envelope is sealed.
 pub fn Game.choose(edit self, choice: Choice) {
-  claim @seed == old @seed and @stage != :choosing
+  claim @seed == old @seed and @drops == old @drops and @stage != :choosing
   claim if old @stage == :choosing {
     @choices == old @choices + [choice]
   } else {
@@ -39,7 +47,7 @@ pub fn Game.choose(edit self, choice: Choice) {
 }
 
 pub fn Game.move_on(edit self) {
-  claim @seed == old @seed and @choices == old @choices
+  claim @seed == old @seed and @choices == old @choices and @drops == old @drops
 
   // Every fourth result leads to her call, and nothing leads back to one that has been read.
   claim if old @stage == :revealed and @choices.size % 4 == 0 {
@@ -55,12 +63,13 @@ pub fn Game.move_on(edit self) {
   }
 }
 
-// The page makes its moves through the next four. `self` is the saved game, which another tab may
+// The page makes its moves through the next five. `self` is the saved game, which another tab may
 // have moved on, and `seen` is the one that the player was looking at.
 
 // Returns whether the choice counted.
 pub fn Game.choose_from(edit self, seen: Game, choice: Choice) -> Bool {
   claim result == (old self == seen and seen.stage == :choosing)
+  claim @drops == old @drops
 
   // A choice answers the trial that the player saw, or none at all.
   claim if result {
@@ -75,10 +84,25 @@ pub fn Game.choose_from(edit self, seen: Game, choice: Choice) -> Bool {
 }
 
 pub fn Game.move_on_from(edit self, seen: Game) {
-  claim @seed == old @seed and @choices == old @choices
+  claim @seed == old @seed and @choices == old @choices and @drops == old @drops
   claim (@stage != old @stage) == (old self == seen and seen.stage is :revealed | :evening)
 
   if self == seen { @move_on() }
+}
+
+pub fn Game.drop_from(edit self, seen: Game) {
+  // All that her plans depend on is left alone.
+  claim @seed == old @seed and @choices == old @choices and @stage == old @stage
+
+  claim if old self == seen and seen.keepsake_to_drop() is some(keepsake) {
+    @drops == seen.drops + [Drop { keepsake, before_trial: seen.choices.size + 1 }]
+  } else {
+    identical(self, old self)
+  }
+
+  if self != seen { return }
+  keepsake = @keepsake_to_drop() else return
+  @drops.push(Drop { keepsake, before_trial: @trial_number() })
 }
 
 // This starts a new week only if nothing would be lost, so the player needn't be asked.
@@ -86,7 +110,7 @@ pub fn Game.renew_from(edit self, seen: Game, seed: u32) {
   claim if old self != seen or (old @choices.size > 0 and old @stage != :published) {
     identical(self, old self)
   } else {
-    @seed == seed and @choices.is_empty()
+    @seed == seed and @choices.is_empty() and @drops.is_empty()
   }
 
   if not @is_under_way() { @abandon_from(seen, seed) }
@@ -95,7 +119,7 @@ pub fn Game.renew_from(edit self, seen: Game, seed: u32) {
 pub fn Game.abandon_from(edit self, seen: Game, seed: u32) {
   // Nothing is erased that the player hasn't seen.
   claim if old self != seen { identical(self, old self) }
-  claim if old self == seen { @seed == seed and @choices.is_empty() }
+  claim if old self == seen { @seed == seed and @choices.is_empty() and @drops.is_empty() }
 
   if self == seen { self = Game(seed) }
 }
@@ -121,6 +145,26 @@ pub fn Game.study(self) -> Study {
   claim result.seed == @seed and result.trials.map(trial => trial.choice) == @choices
 
   replay(@seed, @choices)
+}
+
+pub fn Game.diary(self) -> List<Entry> { diary_of(@study(), @drops) }
+
+// The keepsake that would be dropped now, if one can be.
+pub fn Game.keepsake_to_drop(self) -> Day? {
+  spec nest = nest_of(@diary(), @drops)
+  claim (result is not none)
+    == (@stage == :choosing and doubt_after(@diary(), @drops) > 0 and not nest.is_empty())
+
+  // It has been won and never dropped, and no older one is left.
+  claim if result is some(keepsake) {
+    keepsake.is_won(@diary())
+      and (every drop in @drops { drop.keepsake != keepsake })
+      and (every other in nest { Int(keepsake) <= Int(other) })
+  }
+
+  entries = @diary()
+  if @stage != :choosing or doubt_after(entries, @drops) == 0 { return none }
+  nest_of(entries, @drops).first()
 }
 
 pub fn Game.paper(self) -> Paper {

@@ -26,22 +26,21 @@ test "a rat that keeps to any one theory gets it published" (seed: u32, theory: 
 test "a rat that always sides with the rival is found out, and wears her out" (seed: u32) {
   week = study_of(seed, plan => plan.forecast(plan.rival))
   expect write_up(week).hits == 0 and write_up(week).finding() == :rat_studies_back
-  expect is_worn_out(diary_of(study_of(seed, plan => if plan.prediction == :bell {
-    :lever
-  } else {
-    :bell
-  })))
+  expect is_worn_out(
+    diary_of(study_of(seed, plan => if plan.prediction == :bell { :lever } else { :bell }), [])
+  )
 
-  expect not is_worn_out(diary_of(week_of(seed, [:nap])))
+  expect not is_worn_out(diary_of(week_of(seed, [:nap]), []))
 }
 
 test "the eighth visit earns a home" {
-  expect not is_adopted(diary_of(replay(0, [:visit; 7])))
-  expect is_adopted(diary_of(replay(0, [:visit; 8])))
+  expect not is_adopted(diary_of(replay(0, [:visit; 7]), []))
+  expect is_adopted(diary_of(replay(0, [:visit; 8]), []))
 }
 
 test "14 low trials of 28 don't wear her out, and 15 do" {
-  (half, more) = (diary_of(scripted_week(0, half_low)), diary_of(scripted_week(0, mostly_low)))
+  (half, more) =
+    (diary_of(scripted_week(0, half_low), []), diary_of(scripted_week(0, mostly_low), []))
   expect half.count(entry => entry.spirits <= 3) == 14 and not is_worn_out(half)
   expect more.count(entry => entry.spirits <= 3) == 15 and is_worn_out(more)
 }

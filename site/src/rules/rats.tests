@@ -1,5 +1,6 @@
 // Rats with fixed policies, for the other tests to study.
 import ./box { Choice }
+import ./game { Game }
 import ./study { Study, replay, trial_count }
 import ./trials { Plan }
 
@@ -38,3 +39,25 @@ pub const half_low = "+++-++-++-++----+++-++-++-++"
 
 // She's right 16 times, and trials 13 to 27 leave her low.
 pub const mostly_low = "+++-++-++-+---++-++-----++++"
+
+// This rat follows the raisin for each + in the script, and goes `astray` places on from it for
+// each
+// -. At each 5 it presses that key. It stops where the next envelope is sealed, or at the paper.
+pub fn raisin_game(seed: u32, script: Str, astray: Int = 1) -> Game {
+  var played = Game(seed)
+  for sign in script.bytes {
+    if sign == '5' {
+      played.drop_from(copy played)
+      continue
+    }
+
+    raisin = Int(played.study().sealed.setup.raisin)
+    played.choose(Choice.all[(raisin + (if sign == '+' { 0 } else { astray })) % 4])
+    while played.stage is :revealed | :evening { played.move_on() }
+  }
+
+  played
+}
+
+// She's wrong in trials 8, 17, 20, 23 and 26, and he's distracted before trials 11 and 14.
+pub const road_to_fame = "+++++++-++5+++5+++-++-++-++-++"

@@ -1,6 +1,6 @@
 // All that the page shows of a game. It's worked out here, where claims can cover it.
 import ./box { Choice }
-import ./diary { Entry, diary_of }
+import ./diary { Entry, diary_of, doubt_after }
 import ./doubt { Doubt }
 import ./game { Game }
 import ./mood { Spirits, first_spirits }
@@ -20,9 +20,9 @@ pub data Situation {
 
 pub fn situation_in(current: Game) -> Situation {
   claim result.week == replay(current.seed, current.choices)
-  claim result.entries == diary_of(result.week)
+  claim result.entries == diary_of(result.week, current.drops)
   claim result.spirits == (result.entries.last()?.spirits else 5)
-  claim result.doubt == (result.entries.last()?.doubt else 0)
+  claim result.doubt == doubt_after(result.entries, current.drops)
 
   // At every stage, the plan on show follows from the seed and the choices before that trial.
   claim result.plan == replay(current.seed, current.choices[..current.trial_number() - 1]).sealed
@@ -35,9 +35,9 @@ pub fn situation_in(current: Game) -> Situation {
   claim never panics
 
   week = current.study()
-  entries = diary_of(week)
+  entries = diary_of(week, current.drops)
   spirits = entries.last()?.spirits else first_spirits
-  doubt = entries.last()?.doubt else 0
+  doubt = doubt_after(entries, current.drops)
   outcome: Entry? = if current.stage == :choosing { none } else { entries.last() }
   plan = outcome?.trial.plan else week.sealed
   if current.stage != :choosing {

@@ -15,7 +15,7 @@ test "each call has that day's hits, and a new episode about her favorite" (
     week = replay(seed, choices[..4 * i + 4])
     favorite = week.sealed.favorite
     hits = week.trials[4 * i..].count(trial => trial.choice == trial.plan.prediction)
-    news = call_home(day, diary_of(week))[1].words
+    news = call_home(day, diary_of(week, []))[1].words
     expect news.starts_with("{["None", "One", "Two", "Three", "Four"][hits]} out of four")
     expect news.ends_with(saga(favorite)[favorites.count(earlier => earlier == favorite)].0)
 
