@@ -9,6 +9,7 @@ import ./views/epilogue { Epilogue }
 import ./views/evening { Evening }
 import ./views/journal { Journal }
 import ./views/masthead { Masthead }
+import ./views/nest { Nest }
 import ./views/notebook { Notebook }
 import ./views/scene { Scene }
 import ./views/schemes { Scheme }
@@ -54,6 +55,7 @@ view Laboratory() {
       <Scene/>
       <Envelope/>
       <Choices/>
+      <Nest/>
     }
   </div>
   <aside class="desk">

@@ -3,11 +3,15 @@ import widgets/shortcuts
 import ./play
 import ./rules/box { Choice }
 
+type Move = choose(Choice) | drop
+
+pub const drop_key: shortcuts.Keys = "5"
+
 live commands = Choice.all.map(choice => shortcuts.Command {
-  id: choice,
+  id: Move.choose(choice),
   label: choice.noun,
   keys: key_for(choice),
-})
+}) + [shortcuts.Command { id: Move.drop, label: "Drop a keepsake", keys: drop_key }]
 
 var listener = shortcuts.Listener()
 
@@ -22,7 +26,12 @@ pub fn press(event: KeyEvent) {
   // An Enter that's held down would otherwise skip her call home.
   if event.repeat and event.key == "Enter" { event.prevent_default() }
   if event.repeat { return }
-  if @listener.press(event, @commands) is some(choice) { play.choose(choice) }
+  match @listener.press(event, @commands) {
+    some(:choose(choice)) => play.choose(choice)
+    some(:drop) => play.drop_keepsake()
+    none => {}
+  }
+
   if event.key == "Enter" and not is_on_button() {
     // The same Enter would otherwise go on to press the button that appears next.
     event.prevent_default()

@@ -5,6 +5,7 @@ import ./rules/box { Choice }
 import ./rules/diary { inquiries_in }
 import ./rules/game { Game }
 import ./rules/mood { mood_at }
+import ./rules/nest { nest_of }
 import ./rules/situation { situation_in }
 import ./sounds
 
@@ -23,6 +24,7 @@ pub live spirits = @on_show.spirits
 pub live feeling = mood_at(@spirits)
 pub live doubt = @on_show.doubt
 pub live inquiries = inquiries_in(@entries)
+pub live nest = nest_of(@entries, @current.drops)
 pub live outcome = @on_show.outcome
 pub live plan = @on_show.plan
 
@@ -52,6 +54,11 @@ pub fn choose(choice: Choice) {
   if has_counted and preferences.has_sound and @outcome is some(entry) {
     sounds.play_trial(entry.trial)
   }
+}
+
+pub fn drop_keepsake() {
+  seen = @current
+  @saved.change(it => it.drop_from(seen))
 }
 
 pub fn move_on() {

@@ -1,6 +1,6 @@
 import test_tabs { BrowserTab, TabStorageArea, css, open_blank_tab, open_tab }
 import ./rules/game { Stage }
-import ./visitor { open_game, saved_game }
+import ./visitor { open_game, open_saved, saved_game }
 
 with test_tabs
 
@@ -198,6 +198,33 @@ test "what an earlier version saved is carried over, and doesn't undo later play
   tab.click("Hints")
   tab.reload()
   expect tab.is_visible("Trial 1 of 28. Her prediction is sealed.") and tab.is_checked("Hints")
+}
+
+test "a week from before the professor opens at the same envelope, and is judged by his rules" {
+  naps = List.filled(10, `"nap"`).join(",")
+  tab = open_saved(`{"seed":1,"choices":[` + naps + `],"stage":"choosing"}`)
+
+  // This is the trial that the earlier version showed for that save.
+  expect tab.texts(css(".report > *")) == [
+    "Trial 11 of 28. Her prediction is sealed.",
+    "She’s betting on Habit against Friendship",
+    "The raisin is by the bed, the lamp is blue, and she is humming.",
+  ]
+  expect tab.texts(css("#doubt dd")) == ["1 of 8", "1 inquiry so far"]
+  expect tab.texts(css(".nest li")) == ["a paper clip"]
+  tab.click("Take a nap")
+  expect tab.texts(css(".slip")) == ["Nap"]
+}
+
+test "if storage is full, a drop still stands, and the next move with room saves it" {
+  tab = open_game([:nap; 5])
+  tab.set_storage_full(true)
+  tab.click("Drop a paper clip")
+  tab.press("5")
+  tab.set_storage_full(false)
+  tab.click("Take a nap")
+  tab.reload()
+  expect tab.texts(css("#doubt .figure")) == ["2 of 8"] and tab.count(css(".nest li")) == 0
 }
 
 test "each new week draws a seed of its own" {

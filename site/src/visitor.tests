@@ -3,7 +3,7 @@ import json
 import test_tabs { BrowserTab, open_tab }
 import ./rules/box { Choice }
 import ./rules/game { Game, Stage }
-import ./rules/rats { study_of }
+import ./rules/rats { raisin_game, study_of }
 
 pub const seed = 1
 
@@ -21,14 +21,16 @@ pub fn saved_game(choices: [Choice], stage: Stage = :choosing, week_seed: u32 = 
 }
 
 pub fn open_game(choices: [Choice], stage: Stage = :choosing, week_seed: u32 = seed) -> BrowserTab {
+  open_saved(saved_game(choices, stage: stage, week_seed: week_seed))
+}
+
+// The script is one for `raisin_game`.
+pub fn open_script(script: Str) -> BrowserTab { open_saved(json.encode(raisin_game(seed, script))) }
+
+pub fn open_saved(saved: Str) -> BrowserTab {
   // A test can reach :unsent only once the page is open.
   tab = open_tab("/")
-  tab.store(
-    :unsent,
-    "week",
-    saved_game(choices, stage: stage, week_seed: week_seed),
-    is_heard: false,
-  )
+  tab.store(:unsent, "week", saved, is_heard: false)
   tab.reload()
   tab
 }

@@ -2,7 +2,6 @@
 import ../art/portrait { Portrait }
 import ../collection
 import ../play
-import ../rules/days { Day }
 import ../rules/diary { nibbles_in }
 import ../rules/paper { Finding, Paper, all_findings, is_adopted, is_worn_out }
 import ../story/article
@@ -26,9 +25,7 @@ pub view Epilogue(paper: Paper) {
     <p>{fates.home(is_adopted(play.entries))}</p>
     <p>"After {@nibbles.with_noun("nibble", "nibbles")}, you are {@build.words}."</p>
     <ul class="nest" aria-label="Your keepsakes">
-      for day in Day.all {
-        if day.is_won(play.entries) { <li><KeepsakeIcon day={day}/>{day.keepsake}</li> }
-      }
+      for day in play.nest { <li><KeepsakeIcon day={day}/>{day.keepsake}</li> }
     </ul>
   </section>
   <Collection/>

@@ -1,0 +1,99 @@
+import json
+import test_tabs { BrowserTab, css, open_tab, wait }
+import ../rules/rats { raisin_game, road_to_fame }
+import ../visitor { open_script, raisin_chase, seed }
+import ./choices { label }
+
+with test_tabs
+
+fn doubt_and_nest(tab: BrowserTab) -> List<Text> {
+  tab.texts(css("#doubt .figure")) + tab.texts(css(".nest li"))
+}
+
+test "the key 5 drops the clip only once it's won and an envelope is sealed, and for good" {
+  tab = open_script("+")
+  tab.press("5")
+  expect doubt_and_nest(tab) == ["1 of 8"] and tab.is_disabled("Drop a keepsake")
+
+  tab.click(label(raisin_chase()[1]))
+  tab.press("5")
+  expect doubt_and_nest(tab) == ["2 of 8", "a paper clip"] and tab.is_disabled("Drop a keepsake")
+
+  tab.click("Next trial")
+  trial = tab.texts(css(".report, .hint .theory-tag, .notebook"))
+  if each(true, false) { tab.press("5") } else { tab.click("Drop a paper clip") }
+  expect doubt_and_nest(tab) == ["0 of 8"]
+    and tab.is_visible("Vetch stoops to look at a paper clip.")
+  expect tab.texts(css(".report, .hint .theory-tag, .notebook")) == trial
+
+  tab.reload()
+  expect doubt_and_nest(tab) == ["0 of 8"] and tab.has_text(css(".week .won"), "Mon")
+  tab.click(label(raisin_chase()[2]))
+  expect tab.count(css(".hit")) == 1 and doubt_and_nest(tab) == ["1 of 8"]
+}
+
+test "keepsakes go oldest first, one for each press, and the hints follow" {
+  tab = open_script("+".repeat(15))
+  expect tab.count(css(".risk.warning")) == 1
+  tab.key_down("5")
+  tab.key_repeat("5")
+  tab.key_up("5")
+  expect doubt_and_nest(tab)[..2] == ["4 of 8", "the professor’s button"]
+  expect tab.count(css(".risk.warning")) == 0
+
+  tab.click("Drop the professor’s button")
+  expect doubt_and_nest(tab)[0] == "1 of 8"
+  expect tab.is_visible("Vetch stoops to look at a paper clip and the professor’s button.")
+}
+
+test "in a tab that's behind, a drop only catches up" {
+  tab = open_script("+".repeat(11))
+  expect doubt_and_nest(tab) == ["3 of 8", "a paper clip", "the professor’s button"]
+  newer = json.encode(raisin_game(seed, "+".repeat(11) + "5"))
+  tab.store(:unsent, "week", newer, is_heard: false)
+  for _ in 0..2 {
+    tab.press("5")
+    expect doubt_and_nest(tab) == ["0 of 8", "the professor’s button"]
+    expect tab.stored(:unsent, "week") == newer
+  }
+}
+
+test "a tab that missed a drop neither drops another nor chooses, though he still has doubt" {
+  tab = open_script("+".repeat(15))
+  newer = json.encode(raisin_game(seed, "+".repeat(15) + "5"))
+  tab.store(:unsent, "week", newer, is_heard: false)
+  tab.click(each("Drop a paper clip", "Take a nap"))
+  expect tab.stored(:unsent, "week") == newer and doubt_and_nest(tab)[0] == "4 of 8"
+}
+
+test "two tabs share one nest" {
+  left = open_script("+".repeat(15))
+  right = open_tab("/")
+  left.click("Drop a paper clip")
+  right.click("Drop the professor’s button")
+  expect doubt_and_nest(left)[0] == "1 of 8" and doubt_and_nest(left) == doubt_and_nest(right)
+}
+
+test "the keys still work once the button that was clicked has nothing more to drop" {
+  set_time_limit(120s)
+  tab = open_script("++")
+  tab.resize(360, 740)
+  tab.click("Drop a paper clip")
+  expect not tab.overflows_horizontally(css("html"))
+  wait(1s)
+  tab.press("3")
+  tab.press("enter")
+  expect tab.is_visible("Trial 4 of 28. Her prediction is sealed.")
+}
+
+test "what was dropped is gone from the nest at the ending, and a new week begins afresh" {
+  tab = open_script(road_to_fame)
+  expect tab.texts(css(".week .won .sr-only"))[..2]
+    == [": won a paper clip", ": won the professor’s button"]
+  kept = tab.texts(css(".nest li"))
+  expect kept.size == tab.count(css(".week .won")) - 2
+  expect not kept.has("a paper clip") and not kept.has("the professor’s button")
+
+  tab.click("Study her again")
+  expect doubt_and_nest(tab) == ["0 of 8"]
+}
