@@ -113,7 +113,7 @@ test "a tab that's behind doesn't erase a paper that it hasn't shown" {
   tab = open_game([])
   fall_behind(tab, saved_game([:nap; 28], stage: :published))
   tab.click("New week")
-  expect tab.texts(css(".journal h2")) == ["Same Again: Inertia in a Small Commuter"]
+  expect tab.texts(css(".journal h2")) == ["Retracted: A Rat Too Good to Be True"]
 }
 
 test "at any stage, a button in a tab that's behind only brings it up to date" {
@@ -161,7 +161,7 @@ test "whenever storage was full, the next move with room saves the week and the 
   shown = tab.texts(css("main"))
   tab.reload()
   expect tab.texts(css("main")) == shown
-  expect tab.stored(:unsent, "shelf") == `{"findings":[{"law":"habit"}],"most_nibbles":62}`
+  expect tab.stored(:unsent, "shelf") == `{"findings":["retraction"],"most_nibbles":62}`
 }
 
 test "all that the page saves is in the area that outlasts a crash" {
@@ -192,7 +192,7 @@ test "what an earlier version saved is carried over, and doesn't undo later play
   tab.visit("/")
   expect not tab.is_checked("Hints") and tab.is_checked("Sound")
   tab.click("Read her paper")
-  expect tab.is_visible("2 of 7 papers published") and tab.is_visible("Your best week: 99 nibbles")
+  expect tab.is_visible("2 of 8 papers published") and tab.is_visible("Your best week: 99 nibbles")
 
   tab.click("Study her again")
   tab.click("Hints")
@@ -214,6 +214,22 @@ test "a week from before the professor opens at the same envelope, and is judged
   expect tab.texts(css(".nest li")) == ["a paper clip"]
   tab.click("Take a nap")
   expect tab.texts(css(".slip")) == ["Nap"]
+}
+
+test "a week that ended before the professor is judged again, and its old paper is kept" {
+  tab = open_tab("/")
+  naps = List.filled(28, `"nap"`).join(",")
+  tab.store(
+    :unsent,
+    "week",
+    `{"seed":1,"choices":[` + naps + `],"stage":"published"}`,
+    is_heard: false,
+  )
+  tab.store(:unsent, "shelf", `{"findings":[{"law":"habit"}],"most_nibbles":99}`, is_heard: false)
+  tab.reload()
+  expect tab.texts(css(".found"))
+    == ["Same Again: Inertia in a Small Commuter", "Retracted: A Rat Too Good to Be True"]
+  expect tab.is_visible("Your best week: 99 nibbles")
 }
 
 test "if storage is full, a drop still stands, and the next move with room saves it" {

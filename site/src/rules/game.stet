@@ -168,10 +168,10 @@ pub fn Game.keepsake_to_drop(self) -> Day? {
 }
 
 pub fn Game.paper(self) -> Paper {
-  claim result == write_up(replay(@seed, @choices))
+  claim result == write_up(replay(@seed, @choices), @drops)
   claim result.theory == replay(@seed, @choices).sealed.favorite
   claim every row in result.tallies { row.chosen == @choices.count(choice => choice == row.choice) }
   claim never panics
 
-  write_up(@study())
+  write_up(@study(), @drops)
 }

@@ -1,12 +1,14 @@
 // The numbers in her paper, and what becomes of the two of them.
 import ./box { Choice }
-import ./diary { Entry, visits_in }
+import ./diary { Entry, diary_of, inquiries_in, visits_in }
+import ./nest { Drop }
 import ./study { Study }
 import ./theories { Theory }
 import ./trials { Trial, score }
 
 pub const hits_for_fame = 22
 pub const hits_to_pass = 16
+pub const inquiries_to_retract = 2
 
 // Guessing would get about 7 of the 28, so a score this low makes her suspicious.
 const suspicious_hits = 3
@@ -15,11 +17,11 @@ pub const visits_to_be_adopted = 8
 
 pub data Tally { choice: Choice, chosen: Size, predicted: Size, correct: Size }
 
-pub type Verdict = famous | passed | inconclusive | outwitted
+pub type Verdict = famous | passed | retracted | inconclusive | outwitted
 
-pub data Paper { theory: Theory, tallies: List<Tally>, hits: Size }
+pub data Paper { theory: Theory, tallies: List<Tally>, hits: Size, inquiries: Size }
 
-pub fn write_up(week: Study) -> Paper {
+pub fn write_up(week: Study, drops: [Drop]) -> Paper {
   claim result.tallies.map(row => row.choice) == Choice.all
   claim every row in result.tallies {
     row.chosen == week.trials.count(trial => trial.choice == row.choice)
@@ -30,6 +32,7 @@ pub fn write_up(week: Study) -> Paper {
   }
 
   claim result.hits == week.trials.count(trial => trial.plan.prediction == trial.choice)
+  claim result.inquiries == diary_of(week, drops).count(entry => entry.has_inquiry)
   claim every theory: Theory {
     score(theory, week.trials) <= score(result.theory, week.trials)
   }
@@ -42,6 +45,7 @@ pub fn write_up(week: Study) -> Paper {
     theory: week.sealed.favorite,
     tallies: Choice.all.map(choice => tally(choice, week.trials)),
     hits: week.trials.count(trial => trial.is_hit()),
+    inquiries: inquiries_in(diary_of(week, drops)),
   }
 }
 
@@ -54,37 +58,41 @@ fn tally(choice: Choice, all: [Trial]) -> Tally {
   }
 }
 
-pub fn verdict_for(hits: Int) -> Verdict {
-  if hits >= hits_for_fame { return :famous }
+pub fn verdict_for(hits: Int, inquiries: Int) -> Verdict {
+  if hits >= hits_to_pass and inquiries >= inquiries_to_retract { return :retracted }
+  if hits >= hits_for_fame and inquiries == 0 { return :famous }
   if hits >= hits_to_pass { return :passed }
   if hits > suspicious_hits { :inconclusive } else { :outwitted }
 }
 
 // The claims on the endings have the promised numbers written out, so they check the constants too.
 pub fn Paper.verdict(self) -> Verdict {
-  claim (result is :passed | :famous) == (@hits >= 16)
-  claim (result == :famous) == (@hits >= 22)
+  claim (result is :passed | :famous) == (@hits >= 16 and @inquiries <= 1)
+  claim (result == :famous) == (@hits >= 22 and @inquiries == 0)
+  claim (result == :retracted) == (@hits >= 16 and @inquiries >= 2)
   claim (result == :outwitted) == (@hits <= 3)
 
-  verdict_for(@hits)
+  verdict_for(@hits, @inquiries)
 }
 
-// What a paper says that it found. There are seven, which the player can collect.
-pub type Finding = law(Theory) | nothing | rat_studies_back
+// What a paper says that it found. There are eight, which the player can collect.
+pub type Finding = law(Theory) | nothing | rat_studies_back | retraction
 
 pub const all_findings: List<Finding> =
-  Theory.all.map(theory => Finding.law(theory)) + [:nothing, :rat_studies_back]
+  Theory.all.map(theory => Finding.law(theory)) + [:nothing, :rat_studies_back, :retraction]
 
 pub fn Paper.finding(self) -> Finding {
   // She publishes a law only if she passes, and it's never a theory but her own.
   claim every theory: Theory {
-    (result == :law(theory)) == (@hits >= 16 and theory == @theory)
+    (result == :law(theory)) == (@hits >= 16 and @inquiries <= 1 and theory == @theory)
   }
 
   claim (result == :rat_studies_back) == (@hits <= 3)
+  claim (result == :retraction) == (@hits >= 16 and @inquiries >= 2)
 
   match @verdict() {
     :famous | :passed => :law(@theory)
+    :retracted => :retraction
     :inconclusive => :nothing
     :outwitted => :rat_studies_back
   }

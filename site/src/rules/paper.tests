@@ -1,12 +1,14 @@
 import ./diary { diary_of }
-import ./rats { half_low, mostly_low, scripted_week, study_of, week_of }
+import ./rats {
+  half_low, mostly_low, raisin_game, road_to_fame, scripted_week, study_of, wary_game, week_of,
+}
 import ./study { replay }
 
 test "the tallies of a short study, worked out by hand" {
   // Habit leads from the first nap on, so it wrongly predicts a fifth nap and then a third bell.
   week = replay(0, [:nap, :nap, :nap, :nap, :bell, :bell, :lever])
   first = week.trials[0].plan.prediction
-  paper = write_up(week)
+  paper = write_up(week, [])
   expect paper.tallies.map(row => row.chosen) == [2, 1, 4, 0]
   expect paper.tallies.map(row => row.correct) == [1, 0, 3, 0]
   expect paper.tallies.map(row => row.predicted - (if row.choice == first { 1 } else { 0 }))
@@ -15,17 +17,44 @@ test "the tallies of a short study, worked out by hand" {
 }
 
 test "each verdict begins and ends where the page says" {
-  expect [0, 3, 4, 15, 16, 21, 22, 28].map(hits => verdict_for(hits).name).join(" ")
-    == "outwitted outwitted inconclusive inconclusive passed passed famous famous"
+  (inquiries, upper_verdicts) = each(
+    (0, "passed passed famous famous"),
+    (1, "passed passed passed passed"),
+    (2, "retracted retracted retracted retracted"),
+    (3, "retracted retracted retracted retracted"),
+  )
+  expect [0, 3, 4, 15, 16, 21, 22, 28].map(hits => verdict_for(hits, inquiries).name).join(" ")
+    == "outwitted outwitted inconclusive inconclusive {upper_verdicts}"
 }
 
-test "a rat that keeps to any one theory gets it published" (seed: u32, theory: Theory) {
-  expect write_up(study_of(seed, plan => plan.forecast(theory))).finding() == :law(theory)
+test "a rat that keeps to any one theory gets it retracted" (seed: u32, theory: Theory) {
+  paper = write_up(study_of(seed, plan => plan.forecast(theory)), [])
+  expect (paper.theory, paper.finding()) == (theory, :retraction)
+}
+
+test "a rat that also minds the professor gets any theory published" (seed: u32, theory: Theory) {
+  set_time_limit(120s)
+  expect wary_game(seed, plan => plan.forecast(theory)).paper().finding() == :law(theory)
+}
+
+test "the ticket's weeks end as it says, whatever the seed" (seed: u32, astray: u8) {
+  for (script, hits, inquiries, verdict) in [
+    ("+".repeat(28), 28, 3, Verdict.retracted),
+    (road_to_fame, 23, 0, Verdict.famous),
+    (road_to_fame[..27] + "+++", 24, 1, Verdict.passed),
+    ("+".repeat(15) + "-".repeat(13), 15, 1, Verdict.inconclusive),
+    ("+".repeat(16) + "-".repeat(12), 16, 2, Verdict.retracted),
+  ] {
+    paper = raisin_game(seed, script, astray: Int(astray) % 3 + 1).paper()
+    expect (paper.hits, paper.inquiries, paper.verdict()) == (hits, inquiries, verdict)
+  }
+
+  expect write_up(replay(seed, [:nap; 28]), []).finding() == :retraction
 }
 
 test "a rat that always sides with the rival is found out, and wears her out" (seed: u32) {
   week = study_of(seed, plan => plan.forecast(plan.rival))
-  expect write_up(week).hits == 0 and write_up(week).finding() == :rat_studies_back
+  expect write_up(week, []).hits == 0 and write_up(week, []).finding() == :rat_studies_back
   expect is_worn_out(
     diary_of(study_of(seed, plan => if plan.prediction == :bell { :lever } else { :bell }), [])
   )

@@ -40,9 +40,8 @@ pub const half_low = "+++-++-++-++----+++-++-++-++"
 // She's right 16 times, and trials 13 to 27 leave her low.
 pub const mostly_low = "+++-++-++-+---++-++-----++++"
 
-// This rat follows the raisin for each + in the script, and goes `astray` places on from it for
-// each
-// -. At each 5 it presses that key. It stops where the next envelope is sealed, or at the paper.
+// This rat follows the raisin for each + in the script, and goes `astray` places on from her
+// prediction for each -. At each 5 it presses that key. It stops at a sealed envelope or the paper.
 pub fn raisin_game(seed: u32, script: Str, astray: Int = 1) -> Game {
   var played = Game(seed)
   for sign in script.bytes {
@@ -51,8 +50,10 @@ pub fn raisin_game(seed: u32, script: Str, astray: Int = 1) -> Game {
       continue
     }
 
-    raisin = Int(played.study().sealed.setup.raisin)
-    played.choose(Choice.all[(raisin + (if sign == '+' { 0 } else { astray })) % 4])
+    plan = copy played.study().sealed
+    played.choose(
+      if sign == '+' { plan.setup.raisin } else { Choice.all[(Int(plan.prediction) + astray) % 4] }
+    )
     while played.stage is :revealed | :evening { played.move_on() }
   }
 
@@ -61,3 +62,24 @@ pub fn raisin_game(seed: u32, script: Str, astray: Int = 1) -> Game {
 
 // She's wrong in trials 8, 17, 20, 23 and 26, and he's distracted before trials 11 and 14.
 pub const road_to_fame = "+++++++-++5+++5+++-++-++-++-++"
+
+// This rat keeps to a policy, but heads off a second inquiry with a keepsake, or else with a miss.
+pub fn wary_game(seed: u32, policy: fn(Plan) -> Choice) -> Game {
+  var played = Game(seed)
+  while played.stage != :published {
+    plan = copy played.study().sealed
+    var bold = played
+    bold.choose(policy(plan))
+    if bold.paper().inquiries < 2 {
+      played = bold
+    } else if played.keepsake_to_drop() is not none {
+      played.drop_from(copy played)
+    } else {
+      played.choose(spite(plan))
+    }
+
+    while played.stage is :revealed | :evening { played.move_on() }
+  }
+
+  played
+}

@@ -7,6 +7,7 @@ import ../rules/trials { score }
 pub table journal(verdict: Verdict) -> Str {
   :famous       => "Proceedings of the Very Royal Society"
   :passed       => "Journal of Respectable Rodent Studies"
+  :retracted    => "Register of Withdrawn Claims"
   :inconclusive => "Bulletin of Null Results"
   :outwitted    => "Annals of Uncomfortable Findings"
 }
@@ -19,14 +20,13 @@ pub table title(finding: Finding) -> Str {
   :law(:lamp)       => "Duarte’s Law: Color Controls Behavior"
   :nothing          => "Five Things That Do Not Explain a Rat"
   :rat_studies_back => "On Being Studied by a Rat"
+  :retraction       => "Retracted: A Rat Too Good to Be True"
 }
 
-pub fn authors(verdict: Verdict) -> Str {
-  if verdict == :outwitted {
-    "Subject 9 and Ines Duarte"
-  } else {
-    "Ines Duarte and, he insists, H. Vetch"
-  }
+pub table authors(verdict: Verdict) -> Str {
+  :outwitted => "Subject 9 and Ines Duarte"
+  :retracted => "Ines Duarte and, he insists, not H. Vetch"
+  else       => "Ines Duarte and, he insists, H. Vetch"
 }
 
 pub fn summary(paper: Paper, week: Study) -> Text {
@@ -47,6 +47,8 @@ fn conclusion(finding: Finding, law: LampLaw) -> Text {
     :law(:lamp) => "We conclude that he {law.amber.habit} under amber light, and {law.blue.habit} under blue. He cannot help it."
     :nothing => "We conclude that he contains multitudes."
     :rat_studies_back => "It is hard to be this wrong without help. We conclude that he knew what was in the envelopes."
+    :retraction =>
+      "The committee finds that no rat is so obliging, and our conclusion is withdrawn."
   }
 }
 
@@ -67,11 +69,13 @@ pub table discussion(finding: Finding) -> Str {
   :law(:lamp)       => "It has been objected that the subject was paid in Gruyère only while we believed this. But he would then have had to understand our funding, which we do not."
   :nothing          => "Each theory was promising until the subject was consulted. Nothing was left out to make the story neater. This is what happened, and we stand by it."
   :rat_studies_back => "For a week, one party to this study came in on time, moved a raisin about and responded reliably to disappointment. The other observed. The notebook is now kept in a drawer."
+  :retraction       => "Every number here is true, which the committee found the most suspicious thing of all. The subject was asked whether he had been coached, and took the raisin."
 }
 
 pub table review(verdict: Verdict) -> Str {
   :famous       => "“I tried to hate it, and could not.”"
   :passed       => "“Adequate. Should cite me.”"
+  :retracted    => "“I had doubts from the start, and have backdated them.”"
   :inconclusive => "“Have the authors considered a second rat?”"
   :outwitted    => "“I have turned my hamster’s cage to face the wall.”"
 }

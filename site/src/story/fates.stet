@@ -6,6 +6,8 @@ pub table career(verdict: Verdict, is_worn_out: Bool) -> Str {
   :famous       | true  => "Dr. Duarte is offered three professorships, and sleeps through all of the calls. That week took a lot out of her."
   :passed       | false => "The thesis passes. Her mother cheers at the wrong moment, and calls her Doctor at breakfast."
   :passed       | true  => "The thesis passes, and Dr. Duarte never opens another envelope. She keeps bees."
+  :retracted    | false => "There is no doctorate, but a casino hears that she can’t be caught cheating, and makes her head of security."
+  :retracted    | true  => "There is no doctorate. She becomes a weather forecaster, and nobody ever again complains that she’s right too often."
   :inconclusive | false => "The committee asks for one more year. She finds that she doesn’t mind, and buys a new notebook."
   :inconclusive | true  => "There is no doctorate. She opens a bakery, where things rise when she says they will."
   :outwitted    | false => "There is no doctorate, but her memoir, “Good Girl, Have a Data Point”, is a bestseller."

@@ -7,6 +7,7 @@ test "she becomes a doctor only if she passes" (verdict: Verdict, is_worn_out: B
 test "being worn out gives her the wearier future" {
   expect career(:famous, true).contains("took a lot out of her")
   expect career(:passed, true).contains("never opens another envelope")
+  expect career(:retracted, true).contains("weather forecaster")
   expect career(:inconclusive, true).contains("opens a bakery")
   expect career(:outwitted, true).contains("switches to geology")
 }

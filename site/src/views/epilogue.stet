@@ -53,5 +53,6 @@ fn clue(finding: Finding) -> Text {
     :law(theory) => "Let her pass, believing in {theory.title}"
     :nothing => "Let her be right only now and then"
     :rat_studies_back => "Let her be right almost never"
+    :retraction => "Let her be right so often that he holds two inquiries"
   }
 }

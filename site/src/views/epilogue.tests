@@ -1,18 +1,29 @@
 import json
 import test_tabs { css }
-import ../rules/rats { half_low, mostly_low, scripted_week, study_of }
+import ../rules/rats { half_low, mostly_low, road_to_fame, scripted_week, study_of }
 import ../rules/shelf { Shelf }
 import ../rules/study { Study }
 import ../rules/box { Choice }
-import ../visitor { open_game, seed }
+import ../visitor { open_game, open_script, seed }
 
 with test_tabs
 
 fn choices_in(week: Study) -> List<Choice> { week.trials.map(trial => trial.choice) }
 
-test "an honest raisin chaser makes her career, and stays sleek" {
-  tab = open_game(choices_in(study_of(seed, plan => plan.setup.raisin)), stage: :published)
+test "a rat that keeps the professor away makes her career" {
+  tab = open_script(road_to_fame)
   expect tab.has_text(css(".afterward"), "a lab of her own") and tab.count(css(".cap")) == 1
+  expect tab.is_visible("Proceedings of the Very Royal Society")
+  expect tab.texts(css(".found")) == ["The Raisin Is the Reason"]
+  expect tab.is_visible("Let her be right so often that he holds two inquiries")
+}
+
+test "an honest raisin chaser gets her paper retracted, and doesn't collect her theory's" {
+  tab = open_game(choices_in(study_of(seed, plan => plan.setup.raisin)), stage: :published)
+  expect tab.has_text(css(".afterward"), "head of security") and tab.count(css(".cap")) == 0
+  expect tab.is_visible("1 of 8 papers published")
+  expect tab.texts(css(".found")) == ["Retracted: A Rat Too Good to Be True"]
+  expect tab.is_visible("Let her pass, believing in Stomach")
   expect tab.is_visible("After 54 nibbles, you are sleek.")
   expect tab.has_text(css(".thanks"), "was paid 54 nibbles")
   expect tab.texts(css(".nest li"))[..2] == ["a paper clip", "the professor’s button"]
@@ -31,16 +42,16 @@ test "a rat that's never predicted becomes first author" {
 }
 
 test "each paper is collected once, and outlasts its week" {
-  first = open_game(choices_in(study_of(seed, plan => plan.setup.raisin)), stage: :published)
+  first = open_script(road_to_fame)
   first.reload()
-  expect first.is_visible("1 of 7 papers published")
+  expect first.is_visible("1 of 8 papers published")
   first.click("Study her again")
   expect first.is_visible("Trial 1 of 28. Her prediction is sealed.")
   first.close()
 
   second = open_game([:nap; 28], stage: :published)
   expect second.texts(css(".found"))
-    == ["The Raisin Is the Reason", "Same Again: Inertia in a Small Commuter"]
+    == ["The Raisin Is the Reason", "Retracted: A Rat Too Good to Be True"]
   expect second.is_visible("Your best week: 62 nibbles")
 }
 
@@ -57,7 +68,7 @@ test "a paper that another tab collected isn't lost" {
   tab.store(:unsent, "shelf", other, is_heard: false)
   tab.click("Read her paper")
   expect tab.texts(css(".found"))
-    == ["Same Again: Inertia in a Small Commuter", "On Being Studied by a Rat"]
+    == ["On Being Studied by a Rat", "Retracted: A Rat Too Good to Be True"]
   expect tab.is_visible("Your best week: 99 nibbles")
 }
 
@@ -65,13 +76,13 @@ test "a paper that's published while storage is full is saved once there's room"
   tab = open_game([:nap; 28], stage: :evening)
   tab.set_storage_full(true)
   tab.click("Read her paper")
-  expect tab.is_visible("1 of 7 papers published")
+  expect tab.is_visible("1 of 8 papers published")
   tab.set_storage_full(false)
   tab.click("Study her again")
   tab.close()
 
-  later = open_game(choices_in(study_of(seed, plan => plan.setup.raisin)), stage: :published)
-  expect later.is_visible("2 of 7 papers published")
+  later = open_script(road_to_fame)
+  expect later.is_visible("2 of 8 papers published")
 }
 
 test "one more low trial wears her out, and one more miss costs her the thesis" {

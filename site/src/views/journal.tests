@@ -1,7 +1,8 @@
+import json
 import test_tabs { BrowserTab, css }
-import ../rules/rats { study_of }
+import ../rules/rats { road_to_fame, wary_game }
 import ../rules/theories { Theory }
-import ../visitor { open_game, seed, two_days }
+import ../visitor { open_game, open_saved, open_script, seed, two_days }
 import ./choices { label }
 
 with test_tabs
@@ -33,10 +34,10 @@ test "the paper's counts are those of the buttons pressed and the envelopes open
   expect tab.is_focused(css(".journal h2"))
 }
 
-test "a week of naps makes her famous for Habit" {
+test "a week of naps gets her paper on Habit retracted" {
   tab = open_game([:nap; 28], stage: :published)
-  expect tab.is_visible("Proceedings of the Very Royal Society")
-  expect tab.texts(css(".journal h2")) == ["Same Again: Inertia in a Small Commuter"]
+  expect tab.is_visible("Register of Withdrawn Claims")
+  expect tab.texts(css(".journal h2")) == ["Retracted: A Rat Too Good to Be True"]
   expect tab.has_text(css(".abstract"), "made 28 choices")
     and tab.has_text(css(".abstract"), "correct in 27 of")
   expect tab.has_text(css(".results"), "was Habit, with 28 right")
@@ -44,9 +45,30 @@ test "a week of naps makes her famous for Habit" {
   expect column(tab, 4) == ["0", "0", "27", "0"]
 }
 
+test "after one inquiry she passes at best, and after two she's retracted if she would have" {
+  (script, name, title) = each(
+    (
+      road_to_fame[..27] + "+++",
+      "Journal of Respectable Rodent Studies",
+      "The Raisin Is the Reason",
+    ),
+    (
+      "+".repeat(15) + "-".repeat(13),
+      "Bulletin of Null Results",
+      "Five Things That Do Not Explain a Rat",
+    ),
+    (
+      "+".repeat(16) + "-".repeat(12),
+      "Register of Withdrawn Claims",
+      "Retracted: A Rat Too Good to Be True",
+    ),
+  )
+  expect open_script(script).texts(css(".journal-name, .journal h2")) == [name, title]
+}
+
 test "the paper states the false law that she was taught" {
-  taught = study_of(seed, plan => if plan.setup.lamp == :amber { :nap } else { :bell })
-  tab = open_game(taught.trials.map(trial => trial.choice), stage: :published)
+  taught = wary_game(seed, plan => if plan.setup.lamp == :amber { :nap } else { :bell })
+  tab = open_saved(json.encode(taught))
   expect tab.has_text(
     css(".abstract"),
     "he takes a nap under amber light, and rings the bell under blue",
@@ -68,7 +90,6 @@ test "the paper argues for the theory that the rat kept to" {
     (Theory.friendship, "He Comes When I Hum", "when she hums"),
     (Theory.lamp, "Color Controls Behavior", "under amber light"),
   )
-  taught = study_of(5, plan => plan.forecast(theory))
-  tab = open_game(taught.trials.map(trial => trial.choice), stage: :published, week_seed: 5)
+  tab = open_saved(json.encode(wary_game(5, plan => plan.forecast(theory))))
   expect tab.has_text(css(".journal h2"), title) and tab.has_text(css(".abstract"), conclusion)
 }
