@@ -3,7 +3,7 @@ import ../rules/days { Day }
 import ../rules/diary { Entry, hits_in, inquiries_in }
 import ../rules/mood { Mood }
 import ../rules/study { trials_a_day }
-import ./sagas { Exchange, saga }
+import ./sagas { Exchange, episode }
 
 pub type Speaker = ines | mom
 pub data Line { speaker: Speaker, words: Text }
@@ -19,12 +19,13 @@ pub fn call_home(day: Day, entries: [Entry]) -> List<Line> {
     news += " Forget the {last_night.favorite.title} idea."
   }
 
-  episode = saga(tonight.favorite)[earlier.count(night => night.favorite == tonight.favorite)]
+  nights = earlier.count(night => night.favorite == tonight.favorite)
+  story = episode(tonight.favorite, nights, inquiries_in(entries))
   goodbye = goodbyes(tonight.mood())[Int(day) % 2]
   var lines: List<Line> = [
     Line { speaker: :mom, words: greeting(day) },
-    Line { speaker: :ines, words: "{news} {episode.0}" },
-    Line { speaker: :mom, words: episode.1 },
+    Line { speaker: :ines, words: "{news} {story.0}" },
+    Line { speaker: :mom, words: story.1 },
   ]
   if inquiries_in(day.entries(entries)) > 0 { lines += lines_of(confession(inquiries_in(entries))) }
 

@@ -4,6 +4,15 @@ import ../rules/theories { Theory }
 // What Ines says, and what her mother answers.
 pub type Exchange = (Str, Str)
 
+pub fn episode(favorite: Theory, index: Int, inquiries: Int) -> Exchange {
+  // This is the one episode that looks forward to fame, which an inquiry rules out.
+  if favorite == :lamp and index == 2 and inquiries > 0 {
+    return ("Professor Vetch has taken the bulb away for questioning.", "And you’re sure the rat isn’t doing it for the cheese?")
+  }
+
+  saga(favorite)[index]
+}
+
 pub table saga(favorite: Theory) -> [Exchange; 7] {
   :stomach    => stomach_saga
   :habit      => habit_saga

@@ -3,7 +3,7 @@ import ../play
 import ../rules/diary { hits_in, nibbles_in, visits_in }
 import ../rules/doubt { doubt_for_inquiry }
 import ../rules/mood { Mood, top_spirits }
-import ../rules/paper { hits_for_fame, hits_to_pass, visits_to_be_adopted }
+import ../rules/paper { hits_for_fame, hits_to_pass, inquiries_to_retract, visits_to_be_adopted }
 import ../rules/study { trial_count }
 
 pub view Vitals() {
@@ -28,7 +28,8 @@ pub view Vitals() {
       <dt>"Her thesis"</dt>
       <dd class="figure">"{@hits} right"</dd>
       <dd>
-        <Gauge value={@hits} top={hits_for_fame}/>{outlook(@hits, trial_count - play.entries.size)}
+        <Gauge value={@hits} top={if play.inquiries == 0 { hits_for_fame } else { hits_to_pass }}/>
+        {outlook(@hits, trial_count - play.entries.size, play.inquiries)}
       </dd>
     </div>
     <div id="rat">
@@ -54,10 +55,19 @@ fn generosity(feeling: Mood) -> Text {
   if feeling.helpings == 0 { "forgets treats" } else { "treats ×{feeling.helpings}" }
 }
 
-fn outlook(hits: Int, trials_left: Int) -> Text {
-  if hits >= hits_for_fame { return "fame awaits" }
+fn outlook(hits: Int, trials_left: Int, inquiries: Int) -> Text {
   if hits + trials_left < hits_to_pass { return "past rescue" }
+  if inquiries >= inquiries_to_retract {
+    return if hits < hits_to_pass {
+      "retracted at {hits_to_pass} right"
+    } else {
+      "it’ll be retracted"
+    }
+  }
+
   if hits < hits_to_pass { return "{hits_to_pass - hits} more to pass" }
+  if inquiries > 0 { return "a pass at best" }
+  if hits >= hits_for_fame { return "fame awaits" }
   if hits + trials_left < hits_for_fame {
     "she’ll pass"
   } else {
