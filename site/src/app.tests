@@ -234,7 +234,8 @@ test "all week, the page agrees with a tally that's kept from the screen" {
   expect tab.texts(css(".results")) == [
     "The favorite at the end was {theory_titles[favorite]}, with {audit.records[favorite]} right, "
       + "against {audit.records[rival]} for {theory_titles[rival]}. "
-      + "The experimenter changed her mind {audit.changes_of_mind} times.",
+      + "The experimenter changed her mind {audit.changes_of_mind} times. "
+      + "Professor Vetch held {audit.inquiries.with_noun("inquiry", "inquiries")}.",
   ]
   expect tab.has_text(
     css(".abstract"),

@@ -58,7 +58,8 @@ pub fn results(paper: Paper, week: Study, changes_of_mind: Int) -> Text {
   rival = week.sealed.rival
   "The favorite at the end was {paper.theory.title}, with {score(paper.theory, week.trials)} right, "
     + "against {score(rival, week.trials)} for {rival.title}. "
-    + "The experimenter changed her mind {changes_of_mind.with_noun("time", "times")}."
+    + "The experimenter changed her mind {changes_of_mind.with_noun("time", "times")}. "
+    + "Professor Vetch held {paper.inquiries.with_noun("inquiry", "inquiries")}."
 }
 
 pub table discussion(finding: Finding) -> Str {

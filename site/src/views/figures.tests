@@ -1,5 +1,5 @@
 import test_tabs { css }
-import ../visitor { open_game, two_days }
+import ../visitor { open_game, open_script, two_days }
 
 with test_tabs
 
@@ -35,7 +35,23 @@ test "the appendix lists the trials" {
   tab = open_game(week, stage: :published)
   tab.click("Appendix: every trial")
   cells = tab.texts(css("details tbody tr > *"))
-  expect cells.size == 28 * 5
-  expect cells[..5] == ["1", "Bell", "Bell", "Bell, amber, humming", "Stomach v. Habit"]
-  expect cells[15..20] == ["4", "Nap", "Visit", "Bell, blue, humming", "Boredom v. Stomach"]
+  expect cells.size == 28 * 6
+  expect cells[..6] == ["1", "Bell", "Bell", "", "Bell, amber, humming", "Stomach v. Habit"]
+  expect cells[18..24] == ["4", "Nap", "Visit", "", "Bell, blue, humming", "Boredom v. Stomach"]
+}
+
+test "the paper counts the inquiries, and its appendix shows each inquiry and each drop" {
+  tab = open_script("+".repeat(15) + "55" + "+".repeat(7) + "-".repeat(6))
+  expect tab.has_text(css(".results"), "Professor Vetch held 2 inquiries.")
+  tab.click("Appendix: every trial")
+  var events = List<Text>()
+  for i, cell in tab.texts(css("details tbody tr > :nth-child(4)")) {
+    if not cell.is_empty() { events.push("{i + 1}: {cell}") }
+  }
+
+  expect events == [
+    "8: An inquiry followed.",
+    "16: Dropped a paper clip first. Dropped the professor’s button first.",
+    "22: An inquiry followed.",
+  ]
 }

@@ -49,7 +49,7 @@ pub view Journal(paper: Paper) {
     </div>
     <details>
       <summary>"Appendix: every trial"</summary>
-      <TrialTable entries={play.entries}/>
+      <TrialTable entries={play.entries} drops={play.current.drops}/>
     </details>
   </article>
 }

@@ -41,7 +41,7 @@ test "a week of naps gets her paper on Habit retracted" {
   expect tab.has_text(css(".abstract"), "made 28 choices")
     and tab.has_text(css(".abstract"), "correct in 27 of")
   expect tab.has_text(css(".results"), "was Habit, with 28 right")
-  expect tab.has_text(css(".results"), "changed her mind 1 time.")
+  expect tab.has_text(css(".results"), "changed her mind 1 time. Professor Vetch held 3 inquiries.")
   expect column(tab, 4) == ["0", "0", "27", "0"]
 }
 

@@ -2,6 +2,7 @@
 import fields
 import extra/data_table
 import ../rules/diary { Entry }
+import ../rules/nest { Drop, dropped_before }
 import ../rules/paper { Tally }
 import ../rules/study { trial_count }
 
@@ -29,32 +30,37 @@ pub view TallyTable(tallies: [Tally]) {
   <data_table.Table table={@table} label="Choices and predictions" cards={false}/>
 }
 
-data TrialRow { number: Int, setup: Text, contest: Text, predicted: Text, chosen: Text }
+data TrialRow { number: Int, setup: Text, contest: Text, predicted: Text, chosen: Text, professor: Text }
 TrialRow is fields.Fields
 
-fn trial_row(entry: Entry) -> TrialRow {
+fn trial_row(entry: Entry, drops: [Drop]) -> TrialRow {
   plan = entry.trial.plan
   sound = if plan.setup.is_humming { "humming" } else { "silent" }
+  var events: List<Text> = dropped_before(entry.number, drops).map(day => "Dropped {day.keepsake} first.")
+  if entry.has_inquiry { events.push("An inquiry followed.") }
+
   TrialRow {
     number: entry.number,
     setup: "{plan.setup.raisin.noun}, {plan.setup.lamp.name}, {sound}",
     contest: "{plan.favorite.title} v. {plan.rival.title}",
     predicted: plan.prediction.noun,
     chosen: entry.trial.choice.noun,
+    professor: events.join(" "),
   }
 }
 
-pub view TrialTable(entries: [Entry]) {
+pub view TrialTable(entries: [Entry], drops: [Drop]) {
   var query = data_table.Query { page_size: trial_count }
   live columns = [
     data_table.column("number", "Trial", numeric: true),
     data_table.column("predicted", "Predicted"),
     data_table.column("chosen", "Chosen"),
+    data_table.column("professor", "Drops and inquiries"),
     data_table.column("setup", "Raisin, lamp, Ines"),
     data_table.column("contest", "Favorite v. rival"),
   ]
   live table = data_table.table(
-    entries.map(trial_row),
+    entries.map(entry => trial_row(entry, drops)),
     row => "{row.number}",
     @columns,
     query: @query,
