@@ -62,6 +62,15 @@ pub fn results(paper: Paper, week: Study, changes_of_mind: Int) -> Text {
     + "Professor Vetch held {paper.inquiries.with_noun("inquiry", "inquiries")}."
 }
 
+// The abstract counts the envelopes that were right, and the results count a theory's record.
+pub fn reconciliation(paper: Paper, week: Study) -> Text? {
+  record = score(paper.theory, week.trials)
+  if record == paper.hits { return none }
+
+  "{paper.theory.title} has {record} right and the envelopes had {paper.hits}, because a theory is scored on "
+    + "every trial, but an envelope held only the guess of whichever was the favorite at the time."
+}
+
 pub table discussion(finding: Finding) -> Str {
   :law(:stomach)    => "Earlier authors have supposed that animals like food, but few have used so many envelopes. Future work should consider the sultana."
   :law(:habit)      => "A rat in motion stays in motion, and a rat at rest is very hard to wake. The experimenter noticed a likeness to her own life, and has since tried a different sandwich."

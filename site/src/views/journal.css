@@ -14,6 +14,7 @@ h3 { margin: 8px 0 2px; font-size: 1.1rem; }
 .abstract { max-width: 60ch; margin-inline: auto; font-size: 1.15rem; }
 
 .spread { display: grid; grid-template-columns: repeat(auto-fit, minmax(min(300px, 100%), 1fr)); gap: 12px 28px; }
+.reconciliation { margin-top: 8px; }
 .tallies { margin-top: 10px; }
 figcaption { margin-top: 6px; color: var(--faint); font-size: .95rem; }
 .review { margin-top: 12px; rotate: -1.5deg; color: var(--miss); font-style: italic; }

@@ -22,6 +22,9 @@ pub view Journal(paper: Paper) {
         <p>{article.method}</p>
         <h3>"Results"</h3>
         <p class="results">{article.results(paper, play.week, @changes_of_mind)}</p>
+        if article.reconciliation(paper, play.week) is some(words) {
+          <p class="reconciliation">{words}</p>
+        }
       </div>
       <figure class="tallies">
         <TallyTable tallies={paper.tallies}/>

@@ -93,3 +93,11 @@ test "the paper argues for the theory that the rat kept to" {
   tab = open_saved(json.encode(wary_game(5, plan => plan.forecast(theory))))
   expect tab.has_text(css(".journal h2"), title) and tab.has_text(css(".abstract"), conclusion)
 }
+
+test "the paper says why a theory's record isn't the number of correct predictions, if it isn't" {
+  expect open_game([:nap; 28], stage: :published).texts(css(".reconciliation")) == [
+    "Habit has 28 right and the envelopes had 27, because a theory is scored on every trial, "
+      + "but an envelope held only the guess of whichever was the favorite at the time.",
+  ]
+  expect open_script(road_to_fame).count(css(".reconciliation")) == 0
+}
