@@ -72,3 +72,21 @@ test "no choice is made behind the help" {
   tab.click("Back to the box")
   expect tab.is_visible("Trial 1 of 28. Her prediction is sealed.")
 }
+
+test "the help explains the professor, and no keepsake is dropped behind it" {
+  tab = open_game([:nap; 5])
+  tab.click("How to play")
+  for words in [
+    "rises by 1, or by 2 if your treat comes to 5 nibbles or more",
+    "At 8 he holds an inquiry",
+    "her spirits fall to 3 of 10",
+    "drop your oldest to take off 3",
+    "a paper with 16 right or more is retracted",
+  ] {
+    expect tab.has_text(css("dialog"), words)
+  }
+
+  tab.press("5")
+  tab.click("Back to the box")
+  expect tab.texts(css(".nest li")) == ["a paper clip"]
+}
