@@ -54,6 +54,24 @@ test "every screen fits a phone" {
   }
 }
 
+test "at 360 pixels, the tools share a line, and the figures' labels can be read" {
+  set_time_limit(120s)
+  tab = open_game([:nap; 28], stage: :published)
+  tab.resize(360, 740)
+  wait(1s)
+  (hints, last) = (tab.bounding_box("Hints"), tab.bounding_box("New week"))
+  expect last.y < hints.y + hints.height and last.y == tab.bounding_box("How to play").y
+
+  paper = tab.bounding_box(css(".journal"))
+  for box in [
+    tab.bounding_box(css(".choice-chart text", text: "Lever")),
+    tab.bounding_box(css(".choice-chart text", text: "Sun")),
+    tab.bounding_box(css(".tick", text: "28")),
+  ] {
+    expect box.height >= 13.0 and paper.x <= box.x and box.x + box.width <= paper.x + paper.width
+  }
+}
+
 test "on a phone, a second week begins with its first trial in view" {
   set_time_limit(120s)
   tab = open_game([:nap; 28], stage: :published)

@@ -7,7 +7,10 @@ pub type Exchange = (Str, Str)
 pub fn episode(favorite: Theory, index: Int, inquiries: Int) -> Exchange {
   // This is the one episode that looks forward to fame, which an inquiry rules out.
   if favorite == :lamp and index == 2 and inquiries > 0 {
-    return ("Professor Vetch has taken the bulb away for questioning.", "And you’re sure the rat isn’t doing it for the cheese?")
+    return (
+      "Professor Vetch has taken the bulb away for questioning.",
+      "And you’re sure the rat isn’t doing it for the cheese?",
+    )
   }
 
   saga(favorite)[index]

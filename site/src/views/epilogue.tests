@@ -100,7 +100,8 @@ test "the gauge, her thanks and the photograph agree that the eighth visit earns
   is_kept = visits == 8
   choices = List.filled(visits, Choice.visit) + List.filled(28 - visits, Choice.nap)
   tab = open_game(choices, stage: :evening)
-  expect tab.texts(css("#rat dd"))[1] == if is_kept { "she’s keeping you" } else { "7 of 8 visits" }
+  expect tab.texts(css("#rat dd"))[1]
+    == "Visits to Ines {if is_kept { "she’s keeping you" } else { "7 of 8 visits" }}"
   tab.click("Read her paper")
   expect tab.has_text(css(".thanks"), "came to see me") == is_kept
   expect tab.has_text(css(".afterward"), "Your name is Biscuit") == is_kept

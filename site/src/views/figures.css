@@ -15,3 +15,10 @@ polyline { fill: none; stroke: var(--theory); stroke-width: 2.5; stroke-linejoin
 @media (max-width: 640px) {
   text { font-size: 19px; }
 }
+
+/* The charts are drawn at about half size here, so the labels grow out into the padding. */
+@media (max-width: 480px) {
+  svg { box-sizing: border-box; padding: 4px 0 8px 12px; }
+  text { font-size: 27px; }
+  .day-name { translate: 0 10px; }
+}

@@ -84,6 +84,8 @@ view Days(bottom: Int) {
     if i % 2 == 0 {
       <rect class="day" x={x} width={width} height={bottom}/>
     }
-    <text x={x + width / 2} y={bottom + 16} text-anchor="middle">{day.title.first_bytes(3)}</text>
+    <text class="day-name" x={x + width / 2} y={bottom + 16} text-anchor="middle">
+      {day.title.first_bytes(3)}
+    </text>
   }
 }

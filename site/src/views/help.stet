@@ -1,6 +1,8 @@
 // How to play.
 import widgets/dialog
-import ../rules/doubt { doubt_for_inquiry, lavish_nibbles, relief_per_keepsake, spirits_after_inquiry }
+import ../rules/doubt {
+  doubt_for_inquiry, lavish_nibbles, relief_per_keepsake, spirits_after_inquiry,
+}
 import ../rules/mood { top_spirits }
 import ../rules/paper { hits_for_fame, hits_to_pass, visits_to_be_adopted }
 import ../rules/study { trial_count }

@@ -40,12 +40,14 @@ pub view Masthead() {
         on.switch={preferences.set_hints(value)}
       />
       <Switch label="Sound" is_on={preferences.has_sound} on.switch={preferences.set_sound(value)}/>
-      <button class="ghost small" on.click={@shows_help = true}>
-        <Icon name={icons.book_open}/>"How to play"
-      </button>
-      <button class="ghost small" on.click={start_over()}>
-        <Icon name={icons.rotate_ccw}/>"New week"
-      </button>
+      <div class="pair">
+        <button class="ghost small" on.click={@shows_help = true}>
+          <Icon name={icons.book_open}/>"How to play"
+        </button>
+        <button class="ghost small" on.click={start_over()}>
+          <Icon name={icons.rotate_ccw}/>"New week"
+        </button>
+      </div>
     </div>
   </header>
   if @shows_help { <Help on.close={@shows_help = false}/> }

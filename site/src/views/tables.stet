@@ -30,13 +30,22 @@ pub view TallyTable(tallies: [Tally]) {
   <data_table.Table table={@table} label="Choices and predictions" cards={false}/>
 }
 
-data TrialRow { number: Int, setup: Text, contest: Text, predicted: Text, chosen: Text, professor: Text }
+data TrialRow {
+  number: Int,
+  setup: Text,
+  contest: Text,
+  predicted: Text,
+  chosen: Text,
+  professor: Text,
+}
+
 TrialRow is fields.Fields
 
 fn trial_row(entry: Entry, drops: [Drop]) -> TrialRow {
   plan = entry.trial.plan
   sound = if plan.setup.is_humming { "humming" } else { "silent" }
-  var events: List<Text> = dropped_before(entry.number, drops).map(day => "Dropped {day.keepsake} first.")
+  var events: List<Text> =
+    dropped_before(entry.number, drops).map(day => "Dropped {day.keepsake} first.")
   if entry.has_inquiry { events.push("An inquiry followed.") }
 
   TrialRow {

@@ -9,6 +9,8 @@ dt, dd { margin: 0; color: #c3d8d1; font-size: .8rem; }
 
 .gauge { display: block; height: 5px; margin: 2px 0; overflow: hidden; border-radius: 3px; background: #ffffff24; }
 .gauge span { display: block; height: 100%; background: var(--gold); transition: width .5s; }
+.labeled { display: flex; align-items: center; gap: 6px; color: #f29ab8; line-height: 1; }
+.labeled .gauge { flex: 1; }
 #doubt .gauge span { background: #ff8a6b; }
 #thesis .gauge span { background: #7fd1a8; }
 #rat .gauge span { background: #f29ab8; }

@@ -36,7 +36,9 @@ pub view Vitals() {
       <dt>"You"</dt>
       <dd class="figure">{nibbles_in(play.entries).with_noun("nibble", "nibbles")}</dd>
       <dd>
-        <Gauge value={@visits} top={visits_to_be_adopted}/>
+        <span class="labeled">
+          <b>"Visits to Ines"</b><Gauge value={@visits} top={visits_to_be_adopted}/>
+        </span>
         if @visits < visits_to_be_adopted {
           "{@visits} of {visits_to_be_adopted} visits"
         } else {

@@ -9,7 +9,8 @@ test "the figures after two days" with test_tabs {
   expect tab.texts(css("#thesis dd")) == ["4 right", "12 more to pass"]
 
   // That's a pellet, two raisins and four helpings of banana.
-  expect tab.texts(css("#rat dd")) == ["15 nibbles", "1 of 8 visits"]
+  expect tab.texts(css("#rat dd")) == ["15 nibbles", "Visits to Ines 1 of 8 visits"]
+  expect tab.count(css("#rat .labeled .gauge")) == 1
 }
 
 test "a meal is drawn, described and added up" with test_tabs {
