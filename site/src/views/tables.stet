@@ -64,7 +64,7 @@ pub view TrialTable(entries: [Entry], drops: [Drop]) {
     data_table.column("number", "Trial", numeric: true),
     data_table.column("predicted", "Predicted"),
     data_table.column("chosen", "Chosen"),
-    data_table.column("professor", "Drops and inquiries"),
+    data_table.column("professor", "Drops and inquiries", cell_class: "wrap"),
     data_table.column("setup", "Raisin, lamp, Ines"),
     data_table.column("contest", "Favorite v. rival"),
   ]
