@@ -83,3 +83,22 @@ pub fn nibbles_in(entries: [Entry]) -> Int { entries.sum(entry => entry.meal.nib
 pub fn hits_in(entries: [Entry]) -> Int { entries.count(entry => entry.trial.is_hit()) }
 pub fn visits_in(entries: [Entry]) -> Int { entries.count(entry => entry.trial.choice == :visit) }
 pub fn inquiries_in(entries: [Entry]) -> Size { entries.count(entry => entry.has_inquiry) }
+
+// A drop rewrites nothing that has happened, so it can't undo an inquiry or a day that was won.
+pub proof fn drop_leaves_the_past_alone(week: Study, before: [Drop], after: [Drop], latest: Drop) {
+  require after == before + [latest] and latest.before_trial > week.trials.size
+  claim diary_of(week, after) == diary_of(week, before)
+
+  same_entries(week, before, after, week.trials.size)
+}
+
+proof fn same_entries(week: Study, one: [Drop], other: [Drop], count: Size) {
+  require count <= week.trials.size
+  require every i in 0..count {
+    one.count(drop => drop.before_trial == i + 1) == other.count(drop => drop.before_trial == i + 1)
+  }
+
+  claim diary_of(week, one)[..count] == diary_of(week, other)[..count]
+
+  if count > 0 { same_entries(week, one, other, count - 1) }
+}

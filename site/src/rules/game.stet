@@ -2,7 +2,7 @@
 import json { Json }
 import ./box { Choice }
 import ./days { Day, day_of }
-import ./diary { Entry, diary_of, doubt_after }
+import ./diary { Entry, diary_of, doubt_after, inquiries_in }
 import ./nest { Drop, nest_of }
 import ./paper { Paper, write_up }
 import ./study { Study, replay, trial_count, trials_a_day }
@@ -162,16 +162,25 @@ pub fn Game.keepsake_to_drop(self) -> Day? {
       and (every other in nest { Int(keepsake) <= Int(other) })
   }
 
+  claim never panics
+
   entries = @diary()
   if @stage != :choosing or doubt_after(entries, @drops) == 0 { return none }
   nest_of(entries, @drops).first()
 }
 
 pub fn Game.paper(self) -> Paper {
-  claim result == write_up(replay(@seed, @choices), @drops)
+  claim result == write_up(replay(@seed, @choices), result.inquiries)
+  claim result.inquiries == @diary().count(entry => entry.has_inquiry)
   claim result.theory == replay(@seed, @choices).sealed.favorite
   claim every row in result.tallies { row.chosen == @choices.count(choice => choice == row.choice) }
+
+  // However many she got right, no inquiry is forgiven.
+  claim if result.verdict() == :famous {
+    every entry in @diary() { not entry.has_inquiry }
+  }
+
   claim never panics
 
-  write_up(@study(), @drops)
+  write_up(@study(), inquiries_in(@diary()))
 }

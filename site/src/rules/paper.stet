@@ -1,7 +1,6 @@
 // The numbers in her paper, and what becomes of the two of them.
 import ./box { Choice }
-import ./diary { Entry, diary_of, inquiries_in, visits_in }
-import ./nest { Drop }
+import ./diary { Entry, visits_in }
 import ./study { Study }
 import ./theories { Theory }
 import ./trials { Trial, score }
@@ -21,7 +20,7 @@ pub type Verdict = famous | passed | retracted | inconclusive | outwitted
 
 pub data Paper { theory: Theory, tallies: List<Tally>, hits: Size, inquiries: Size }
 
-pub fn write_up(week: Study, drops: [Drop]) -> Paper {
+pub fn write_up(week: Study, inquiries: Size) -> Paper {
   claim result.tallies.map(row => row.choice) == Choice.all
   claim every row in result.tallies {
     row.chosen == week.trials.count(trial => trial.choice == row.choice)
@@ -32,7 +31,7 @@ pub fn write_up(week: Study, drops: [Drop]) -> Paper {
   }
 
   claim result.hits == week.trials.count(trial => trial.plan.prediction == trial.choice)
-  claim result.inquiries == diary_of(week, drops).count(entry => entry.has_inquiry)
+  claim result.inquiries == inquiries
   claim every theory: Theory {
     score(theory, week.trials) <= score(result.theory, week.trials)
   }
@@ -45,7 +44,7 @@ pub fn write_up(week: Study, drops: [Drop]) -> Paper {
     theory: week.sealed.favorite,
     tallies: Choice.all.map(choice => tally(choice, week.trials)),
     hits: week.trials.count(trial => trial.is_hit()),
-    inquiries: inquiries_in(diary_of(week, drops)),
+    inquiries,
   }
 }
 

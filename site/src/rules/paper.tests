@@ -1,14 +1,16 @@
-import ./diary { diary_of }
+import ./diary { diary_of, inquiries_in }
 import ./rats {
   half_low, mostly_low, raisin_game, road_to_fame, scripted_week, study_of, wary_game, week_of,
 }
 import ./study { replay }
 
+fn paper_of(week: Study) -> Paper { write_up(week, inquiries_in(diary_of(week, []))) }
+
 test "the tallies of a short study, worked out by hand" {
   // Habit leads from the first nap on, so it wrongly predicts a fifth nap and then a third bell.
   week = replay(0, [:nap, :nap, :nap, :nap, :bell, :bell, :lever])
   first = week.trials[0].plan.prediction
-  paper = write_up(week, [])
+  paper = paper_of(week)
   expect paper.tallies.map(row => row.chosen) == [2, 1, 4, 0]
   expect paper.tallies.map(row => row.correct) == [1, 0, 3, 0]
   expect paper.tallies.map(row => row.predicted - (if row.choice == first { 1 } else { 0 }))
@@ -28,7 +30,7 @@ test "each verdict begins and ends where the page says" {
 }
 
 test "a rat that keeps to any one theory gets it retracted" (seed: u32, theory: Theory) {
-  paper = write_up(study_of(seed, plan => plan.forecast(theory)), [])
+  paper = paper_of(study_of(seed, plan => plan.forecast(theory)))
   expect (paper.theory, paper.finding()) == (theory, :retraction)
 }
 
@@ -49,12 +51,12 @@ test "the ticket's weeks end as it says, whatever the seed" (seed: u32, astray: 
     expect (paper.hits, paper.inquiries, paper.verdict()) == (hits, inquiries, verdict)
   }
 
-  expect write_up(replay(seed, [:nap; 28]), []).finding() == :retraction
+  expect paper_of(replay(seed, [:nap; 28])).finding() == :retraction
 }
 
 test "a rat that always sides with the rival is found out, and wears her out" (seed: u32) {
   week = study_of(seed, plan => plan.forecast(plan.rival))
-  expect write_up(week, []).hits == 0 and write_up(week, []).finding() == :rat_studies_back
+  expect paper_of(week).hits == 0 and paper_of(week).finding() == :rat_studies_back
   expect is_worn_out(
     diary_of(study_of(seed, plan => if plan.prediction == :bell { :lever } else { :bell }), [])
   )

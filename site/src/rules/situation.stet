@@ -54,3 +54,12 @@ pub proof fn choice_opens_the_envelope_on_show(before: Game, after: Game, choice
   claim situation_in(after).outcome?.trial
     == some(Trial { plan: situation_in(before).plan, choice })
 }
+
+// Neither the professor nor a keepsake has any say in a setup, a prediction, a record or a count.
+pub proof fn drops_change_no_trial(one: Game, other: Game) {
+  require one.seed == other.seed and one.choices == other.choices and one.stage == other.stage
+  claim situation_in(one).plan == situation_in(other).plan
+  claim situation_in(one).week == situation_in(other).week
+  claim one.paper().tallies == other.paper().tallies
+  claim one.paper().hits == other.paper().hits and one.paper().theory == other.paper().theory
+}
