@@ -5,9 +5,12 @@ import ./play
 import ./rules/diary { nibbles_in }
 import ./rules/shelf { Shelf }
 
-// This is saved and carried over as the week is, in play.stet.
-live carried_over = storage.slot("shelf", Shelf {})
-live saved = storage.slot("shelf", @carried_over.value, area: :unsent)
+// This is saved and carried over as the week is, in play.stet. A version from before the retracted
+// paper can't read a shelf that has it, and would save over that shelf from a tab that was left
+// open. So its key is only read.
+live first_shelf = storage.slot("shelf", Shelf {})
+live carried_over = storage.slot("shelf", @first_shelf.value, area: :unsent)
+live saved = storage.slot("papers", @carried_over.value, area: :unsent)
 
 pub live findings = @saved.value.findings
 pub live most_nibbles = @saved.value.most_nibbles

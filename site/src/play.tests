@@ -161,7 +161,7 @@ test "whenever storage was full, the next move with room saves the week and the 
   shown = tab.texts(css("main"))
   tab.reload()
   expect tab.texts(css("main")) == shown
-  expect tab.stored(:unsent, "shelf") == `{"findings":["retraction"],"most_nibbles":62}`
+  expect tab.stored(:unsent, "papers") == `{"findings":["retraction"],"most_nibbles":62}`
 }
 
 test "all that the page saves is in the area that outlasts a crash" {
@@ -174,7 +174,7 @@ test "all that the page saves is in the area that outlasts a crash" {
     expect (control, kept_elsewhere(tab)) == (control, before)
   }
 
-  expect tab.stored_keys(:unsent).sorted() == ["hints", "shelf", "sound", "week"]
+  expect tab.stored_keys(:unsent).sorted() == ["hints", "papers", "sound", "week"]
 }
 
 fn kept_elsewhere(tab: BrowserTab) -> List<Text?> {
@@ -230,6 +230,11 @@ test "a week that ended before the professor is judged again, and its old paper 
   expect tab.texts(css(".found"))
     == ["Same Again: Inertia in a Small Commuter", "Retracted: A Rat Too Good to Be True"]
   expect tab.is_visible("Your best week: 99 nibbles")
+
+  // The earlier version is still open in another tab, and saves over the shelf that it knows.
+  tab.store(:unsent, "shelf", `{"findings":[],"most_nibbles":22}`)
+  tab.reload()
+  expect tab.count(css(".found")) == 2 and tab.is_visible("Your best week: 99 nibbles")
 }
 
 test "if storage is full, a drop still stands, and the next move with room saves it" {
