@@ -16,6 +16,7 @@ It's written in Stet, whose pages are experimental. It has been tried only in Ch
 - **A scheme that's out of reach doesn't say so.** It's shown like any other.
 - **The last of two tabs may win.** If both move within a few milliseconds, each shows its own result, and then both settle on one.
 - **Players may edit their own saves,** and so take back a choice or a drop.
+- **A version from before the professor knows nothing of drops.** A move that's made in it, after a rollback or in a tab that was left open, forgets that week's drops. It shows the collection as it last had it, and can't harm the new one.
 
 ## The rules that it keeps
 
@@ -28,7 +29,10 @@ These hold for every seed and every week of choices. The files are in site/src/r
 - **Each theory means what its name says.** Stomach expects the raisin, Habit your last choice, Boredom the one that you've left longest, and Friendship a visit if she hums and otherwise a nap. No pair of different choices fits more trials than her Lamp Law, and she keeps it on a tie (theories.stet, student.stet).
 - **In every trial, the favorite and its rival expect different things.** Such a test can always be built, and the seed only picks the setup (theories.stet, student.stet).
 - **The paper's counts match your choices exactly.** That covers how often each thing was chosen, predicted and correctly predicted, and how often she was right in all. No trial is left out or counted twice (paper.stet, game.stet).
-- **Spirits, treats, schemes and endings follow the numbers in the next section.** The claims have their own copies of those numbers, so a slip in a table is refused. A visit never lowers her spirits (mood.stet, treats.stet, diary.stet, days.stet, paper.stet).
+- **Spirits, treats, schemes, doubt, inquiries and endings follow the numbers in the sections below.** The claims have their own copies of those numbers, so a slip in a table is refused. A visit never lowers her spirits, though an inquiry after it can (mood.stet, treats.stet, doubt.stet, diary.stet, days.stet, paper.stet).
+- **She's never famous after an inquiry,** and she's retracted exactly when she has 16 or more right and two or more inquiries. A retraction is never her theory's paper (paper.stet, game.stet).
+- **Neither the professor nor a keepsake changes a setup, a prediction, a record or the paper's counts.** The same seed and choices give the same envelopes, whatever is dropped. Nor does a drop change any trial that's already in the diary (situation.stet, diary.stet).
+- **A keepsake is dropped only after it's won, and only once.** A drop counts just when the saved game is the one that your tab showed, the envelope is sealed, he has some doubt and the nest isn't empty. It takes the oldest keepsake, and no move but a new week takes it back (game.stet, nest.stet).
 - **A choice answers the trial that you saw, or none.** It counts just when the saved game is the one that your tab showed and the envelope is still sealed. Moving on is dropped in a tab that's behind, and never changes a choice. A new week replaces only the game that you saw, and one that's started without asking never replaces a week that's under way (game.stet).
 - **The week runs in order.** Each day has four trials, and the last of them always leads to her call (game.stet).
 - **Adding a paper to your collection never loses or repeats one,** and your best week never goes down (shelf.stet).
@@ -40,14 +44,16 @@ Four claims in site/src/app.stet cover every handler: none chooses or moves on e
 
 No claim says what a view draws, so these are only tested:
 
-- **That the page shows those values, and keeps the envelope shut until you choose.** One test plays whole weeks under two seeds, and compares each trial with a tally that it keeps from the screen alone. Others read back the charts, the paper's other numbers and the endings at their limits.
-- **That play.stet gives the rules the right games, and saves nothing else.** The tests cover reloads, two tabs, a tab that's behind at each stage, and a damaged save.
+- **That the page shows those values, and keeps the envelope shut until you choose.** One test plays whole weeks under two seeds, and compares each trial with a tally that it keeps from the screen alone, his doubt and its hints included. Others read back the nest, the appendix, the charts, the paper's other numbers and the endings at their limits.
+- **That play.stet gives the rules the right games, and saves nothing else.** The tests cover reloads, two tabs, a tab that's behind at each stage or by a drop, a damaged save, and a week from before the professor.
 - **That each paper reaches your collection, and that what's saved is kept.** The tests cover full storage and an earlier version's saves, and test/crash.mjs kills a real browser during a week and after it.
-- **That each day's scheme can be won,** which is tried on generated seeds.
+- **That each day's scheme can be won, and each theory still published,** which is tried on generated seeds.
+- **That a day stays won as the week goes on.** Generated weeks of choices and drops are compared with a running tally of the nest, his doubt and her spirits.
+- **That her thesis panel and her calls promise nothing that inquiries have ruled out.** The panel's words are tried for every score. Of her calls, one episode looked forward to fame, and a test sees that it's replaced.
 - **That each move leaves what comes next in view,** which is tried in three sizes of window.
 - **The calls, the keys and the words.** The tests read a sample of the dialogue and the endings, and not every line. They play a trial with the sound on, but nobody has listened to it.
 
-One rule is checked at run time: a saved game whose stage doesn't fit its choices is refused as it's loaded, and you get a new week.
+A save is checked as it's loaded. If its stage doesn't fit its choices, or it drops a keepsake twice or before a trial that hasn't come, it's refused and you get a new week. Nothing checks that an edited save won what it dropped.
 
 The claims about tabs take it that one saves at a time. A browser has no lock on its storage, so if two save within a few milliseconds, one move may be lost.
 
@@ -71,7 +77,7 @@ The claims about tabs take it that one saves at a time. A browser has no lock on
 - A trial that brings his doubt to 8 or more is scored and fed as usual, and then he holds an inquiry. His doubt returns to 0, and her spirits fall to 3 if they're higher, even after a visit. She mentions it in that night's call.
 - While an envelope is sealed and his doubt is above 0, you can drop the oldest keepsake in your nest, and then another. Each takes 3 off his doubt, down to 0. It's gone from the nest, but its day still shows as won. A drop is saved as a choice is, and can't be taken back.
 - With fewer than 16 right, inquiries don't change her verdict. With 16 or more, one lets her pass but never be famous, and two or more get the paper retracted. That's the eighth paper, and it doesn't collect her theory's.
-- Her thesis panel and her calls never promise an ending that the inquiries have ruled out.
+- Her thesis panel and her calls never promise an ending that the inquiries have ruled out. Her daydreams at the box and in the notebook's margin are unchanged.
 - Neither he nor a keepsake ever changes a setup, a prediction, a theory's record or the paper's counts of choices and predictions.
 - A week that was saved before he had a part is judged by these rules, with nothing dropped. Collected papers and the best week stay. If that week had already ended, its paper is judged and collected again, so it may add the retraction or a better best week.
 
