@@ -77,9 +77,19 @@ The claims about tabs take it that one saves at a time. A browser has no lock on
 - A trial that brings his doubt to 8 or more is scored and fed as usual, and then he holds an inquiry. His doubt returns to 0, and her spirits fall to 3 if they're higher, even after a visit. She mentions it in that night's call.
 - While an envelope is sealed and his doubt is above 0, you can drop the oldest keepsake in your nest, and then another. Each takes 3 off his doubt, down to 0. It's gone from the nest, but its day still shows as won. A drop is saved as a choice is, and can't be taken back.
 - With fewer than 16 right, inquiries don't change her verdict. With 16 or more, one lets her pass but never be famous, and two or more get the paper retracted. That's the eighth paper, and it doesn't collect her theory's.
-- Her thesis panel and her calls never promise an ending that the inquiries have ruled out. Her daydreams at the box and in the notebook's margin are unchanged.
+- Her thesis panel and her calls never promise an ending that the inquiries have ruled out. Her panel may promise fame or a pass that a later inquiry takes away, and her daydreams at the box and in the notebook's margin may outlive one.
 - Neither he nor a keepsake ever changes a setup, a prediction, a theory's record or the paper's counts of choices and predictions.
 - A week that was saved before he had a part is judged by these rules, with nothing dropped. Collected papers and the best week stay. If that week had already ended, its paper is judged and collected again, so it may add the retraction or a better best week.
+
+## The raisin in evidence
+
+- At each inquiry he takes the raisin, and has it for the next four trials, overnight too, or until the week ends. In those trials no choice gets it and no hint offers it. The trial that brings the inquiry is fed as usual.
+- An inquiry can follow the last of those four. That trial still has no raisin, and he keeps it for four more.
+- Dropping a keepsake doesn't get it back, and a new week begins with it.
+- Its dish stays where she put it, and Stomach expects you there. Her treats, her spirits and his doubt never depend on the raisin.
+- The count of nibbles, Friday's scheme and the best week go by what you really ate.
+- While he has it, it's drawn in his evidence bag, and the page says through which trial, with hints on or off. She doesn't say that she has put it down. The appendix marks those trials.
+- A week that was saved before he took raisins carries on at the same trial, and keeps what its results said that you ate, and so any keepsake that this won. The rule starts with its next trial, even if the inquiry came earlier.
 
 ## The code
 
