@@ -121,6 +121,7 @@ data Audit {
   spirits: Int = 5,
   doubt: Int = 0,
   inquiries: Int = 0,
+  trials_without_raisin: Int = 0,
   nibbles: Int = 0,
   slips: List<Text> = [],
 }
@@ -165,7 +166,7 @@ fn Audit.play(edit self, tab: BrowserTab, followed: Int) {
 
   helpings = if choice == prediction { helpings_by_spirits[@spirits] } else { 0 }
   treat = helpings * nibbles_by_theory[@favorite]
-  meal = treat + (if choice == forecasts[0] { 1 } else { 0 })
+  meal = treat + (if choice == forecasts[0] and @trials_without_raisin == 0 { 1 } else { 0 })
   expect tab.texts(css("#hint-{choice.name} .reward")).join("")
     == if meal == 0 { "" } else { "+{meal.with_noun("nibble", "nibbles")}" }
 
@@ -176,6 +177,9 @@ fn Audit.play(edit self, tab: BrowserTab, followed: Int) {
   @answer_to_professor(choice == prediction, treat)
   @nibbles += meal
   expect tab.texts(css(".slip")) == [prediction.noun]
+  expect tab.texts(css(".meal"))[0].ends_with(
+    if meal == 0 { "nothing to eat." } else { "+{meal.with_noun("nibble", "nibbles")}." }
+  )
   expect tab.texts(css(".score")) == @records.map(record => "{record} right")
   expect tab.texts(css(".vitals .figure"))[1..]
     == ["{@doubt} of 8", "{@hits} right", @nibbles.with_noun("nibble", "nibbles")]
@@ -212,6 +216,7 @@ fn Audit.record(edit self, forecasts: [Choice], choice: Choice) {
 }
 
 fn Audit.answer_to_professor(edit self, was_right: Bool, treat: Int) {
+  if @trials_without_raisin > 0 { @trials_without_raisin -= 1 }
   @doubt = if not was_right {
     max(@doubt - 2, 0)
   } else if treat < 5 {
@@ -222,6 +227,7 @@ fn Audit.answer_to_professor(edit self, was_right: Bool, treat: Int) {
 
   if @doubt >= 8 {
     @inquiries += 1
+    @trials_without_raisin = 4
     @doubt = 0
     @spirits = min(@spirits, 3)
   }

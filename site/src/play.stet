@@ -16,7 +16,7 @@ live carried_over = storage.slot("week", @first_game)
 live saved = storage.slot("week", @carried_over.value, area: :unsent)
 
 pub live current = @saved.value
-live on_show = situation_in(@current)
+pub live on_show = situation_in(@current)
 
 pub live week = @on_show.week
 pub live entries = @on_show.entries

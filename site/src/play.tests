@@ -161,7 +161,7 @@ test "whenever storage was full, the next move with room saves the week and the 
   shown = tab.texts(css("main"))
   tab.reload()
   expect tab.texts(css("main")) == shown
-  expect tab.stored(:unsent, "papers") == `{"findings":["retraction"],"most_nibbles":62}`
+  expect tab.stored(:unsent, "papers") == `{"findings":["retraction"],"most_nibbles":59}`
 }
 
 test "all that the page saves is in the area that outlasts a crash" {

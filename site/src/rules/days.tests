@@ -13,8 +13,9 @@ test "nothing is won before the first trial" { expect progress_of(Study(0)) == [
 test "a raisin chaser wins the days on which she needs to be right" (seed: u32) {
   progress = progress_of(study_of(seed, plan => plan.setup.raisin))
 
-  // Thursday depends on where the raisins lie. On Friday he has them, and five pellets.
-  expect progress[..3] == [2, 0, 3] and progress[4..] == [9, 0, 4]
+  // Thursday depends on where the raisins lie. On Friday Vetch has the raisin, which leaves five
+  // pellets.
+  expect progress[..3] == [2, 0, 3] and progress[4..] == [5, 0, 4]
 }
 
 test "a contrarian changes her mind and backs the rival" (seed: u32) {

@@ -1,5 +1,6 @@
 // What each trial meant to the two of them.
 import ./doubt { Doubt, brings_inquiry, distracted, doubt_reached, spirits_after_inquiry }
+import ./evidence { held_through }
 import ./mood { Mood, Spirits, first_spirits, mood_at, spirits_after }
 import ./nest { Drop, dropped_before }
 import ./study { Study }
@@ -11,6 +12,7 @@ import ./trials { Trial }
 pub data Entry {
   key number: Int,
   trial: Trial,
+  is_raisin_held: Bool,
   meal: Meal,
   has_inquiry: Bool,
   spirits: Spirits,
@@ -29,7 +31,8 @@ pub fn diary_of(week: Study, drops: [Drop]) -> List<Entry> {
   for i, trial in week.trials {
     invariant entries.size == i and spirits == (entries.last()?.spirits else 5)
 
-    meal = meal_for(trial, mood_at(spirits))
+    is_raisin_held = held_through(entries) is not none
+    meal = meal_for(trial, mood_at(spirits), is_raisin_held)
     reached = doubt_reached(doubt_after(entries, drops), trial, meal)
     has_inquiry = brings_inquiry(reached)
     doubt: Doubt = if has_inquiry { 0 } else { reached }
@@ -40,6 +43,7 @@ pub fn diary_of(week: Study, drops: [Drop]) -> List<Entry> {
     entries.push(Entry {
       number: i + 1,
       trial,
+      is_raisin_held,
       meal,
       has_inquiry,
       spirits,
@@ -72,11 +76,19 @@ spec fn is_true_to(week: Study, drops: [Drop], entries: [Entry], index: Int) -> 
   usual = spirits_after(before, entry.trial)
   next = if index + 1 < week.trials.size { week.trials[index + 1].plan } else { week.sealed }
   entry.number == index + 1
-    and entry.meal == meal_for(entry.trial, mood_at(before))
+    and entry.is_raisin_held == follows_inquiry(entries, index)
+    and entry.meal == meal_for(entry.trial, mood_at(before), entry.is_raisin_held)
     and entry.has_inquiry == (reached >= 8)
     and entry.doubt == (if reached >= 8 { 0 } else { reached })
     and entry.spirits == (if reached >= 8 and usual > 3 { 3 } else { usual })
     and entry.favorite == next.favorite
+}
+
+// Whether one of the four trials before this one brought an inquiry.
+pub spec fn follows_inquiry(entries: [Entry], index: Int) -> Bool {
+  require 0 <= index <= entries.size
+
+  any earlier in 0..index { index - earlier <= 4 and entries[earlier].has_inquiry }
 }
 
 pub fn nibbles_in(entries: [Entry]) -> Int { entries.sum(entry => entry.meal.nibbles()) }

@@ -12,8 +12,8 @@ test "a raisin chaser brings an inquiry on every eighth trial" (seed: u32) {
     expect (entries[number - 1].doubt, entries[number - 1].spirits) == (0, 3)
   }
 
-  expect entries[7].meal.nibbles() == 1 and entries[8].meal.nibbles() == 3
-  expect hits_in(entries) == 28 and nibbles_in(entries) == 54
+  expect entries[7].meal.nibbles() == 1 and entries[8].meal.nibbles() == 2
+  expect hits_in(entries) == 28 and nibbles_in(entries) == 42
 }
 
 test "a napper's inquiries come one trial later" (seed: u32) {
@@ -68,6 +68,6 @@ fn crafty_week(seed: u32) -> Study {
 
 test "teaching her a false law pays better than honestly chasing raisins" (seed: u32) {
   honest = nibbles_in(diary_of(study_of(seed, plan => plan.setup.raisin), []))
-  expect honest == 54
+  expect honest == 42
   expect nibbles_in(diary_of(crafty_week(seed), [])) > honest
 }

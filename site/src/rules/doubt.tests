@@ -9,7 +9,7 @@ import ./trials { Plan }
 fn after_hit(before: Doubt, favorite: Theory, feeling: Mood) -> Int {
   first = Study(0).sealed
   trial = Trial { plan: Plan { ..first, favorite }, choice: first.setup.raisin }
-  doubt_reached(before, trial, meal_for(trial, feeling))
+  doubt_reached(before, trial, meal_for(trial, feeling, false))
 }
 
 test after_hit {
@@ -24,6 +24,6 @@ test after_hit {
 
 test "a wrong prediction takes off 2, down to 0" {
   trial = Trial { plan: Study(0).sealed, choice: Choice.nap }
-  meal = meal_for(trial, :hopeful)
+  meal = meal_for(trial, :hopeful, false)
   expect doubt_reached(7, trial, meal) == 5 and doubt_reached(1, trial, meal) == 0
 }

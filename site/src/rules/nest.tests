@@ -1,6 +1,6 @@
 import json
 import ./box { Choice }
-import ./diary { doubt_after, hits_in, inquiries_in }
+import ./diary { doubt_after, hits_in, inquiries_in, nibbles_in }
 import ./game { Game }
 import ./rats { raisin_game, road_to_fame }
 
@@ -64,6 +64,7 @@ test "any week of choices and drops agrees with a running tally" (
   moves = [first] + rest + [Move.oblige]
   var played = Game(seed), doubt = 0, spirits = 5, inquiries = 0
   var nest = List<Day>(), won = List<Day>(), turn = 0
+  var trials_without_raisin = 0, nibbles = 0
   while played.stage != :published {
     move = moves[turn % moves.size]
     turn += 1
@@ -83,10 +84,18 @@ test "any week of choices and drops agrees with a running tally" (
 
       is_right = choice == plan.prediction
       treat = [1, 2, 3, 3, 5][Int(plan.favorite)] * [3, 3, 2, 2, 1, 1, 1, 1, 1, 1, 0][spirits]
+      if is_right { nibbles += treat }
+      if trials_without_raisin > 0 {
+        trials_without_raisin -= 1
+      } else if choice == plan.setup.raisin {
+        nibbles += 1
+      }
+
       doubt = max(doubt + (if not is_right { -2 } else if treat >= 5 { 2 } else { 1 }), 0)
       spirits = (spirits + (if is_right or choice == :visit { 1 } else { -2 })).clamp(0, 10)
       if doubt >= 8 {
         (doubt, spirits, inquiries) = (0, min(spirits, 3), inquiries + 1)
+        trials_without_raisin = 4
       }
     }
 
@@ -99,7 +108,7 @@ test "any week of choices and drops agrees with a running tally" (
     }
 
     expect doubt_after(entries, played.drops) == doubt and inquiries_in(entries) == inquiries
-    expect (entries.last()?.spirits else 5) == spirits
+    expect (entries.last()?.spirits else 5) == spirits and nibbles_in(entries) == nibbles
     expect nest_of(entries, played.drops) == nest and won.all(day => day.is_won(entries))
     expect json.try_decode<Game>(json.encode(played)) == some(played)
   }

@@ -2,9 +2,11 @@
 import ./box { Choice }
 import ./diary { Entry, diary_of, doubt_after }
 import ./doubt { Doubt }
+import ./evidence { held_through }
 import ./game { Game }
-import ./mood { Spirits, first_spirits }
+import ./mood { Spirits, first_spirits, mood_at }
 import ./study { Study, envelope_is_never_swapped, replay }
+import ./treats { Meal, meal_for }
 import ./trials { Plan, Trial }
 
 pub data Situation {
@@ -45,6 +47,11 @@ pub fn situation_in(current: Game) -> Situation {
   }
 
   Situation { week, entries, spirits, doubt, outcome, plan }
+}
+
+// What a choice would get to eat while the envelope is sealed, which its hint offers.
+pub fn Situation.offer(self, choice: Choice) -> Meal {
+  meal_for(Trial { plan: @plan, choice }, mood_at(@spirits), held_through(@entries) is not none)
 }
 
 // From the player's side: whatever you choose, you're judged by the plan that you were facing.

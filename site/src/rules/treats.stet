@@ -29,17 +29,17 @@ pub fn Meal.nibbles(self) -> Int {
 }
 
 // `feeling` is her mood as the trial began.
-pub fn meal_for(trial: Trial, feeling: Mood) -> Meal {
+pub fn meal_for(trial: Trial, feeling: Mood, is_raisin_held: Bool) -> Meal {
   Meal {
     treat: treat_for(trial.plan.favorite),
     helpings: if trial.is_hit() { feeling.helpings } else { 0 },
-    has_raisin: trial.choice == trial.plan.setup.raisin,
+    has_raisin: trial.choice == trial.plan.setup.raisin and not is_raisin_held,
   }
 }
 
 // What the player is promised. The numbers are written out, so that a slip in a table is refused.
-pub proof fn meal_is_as_promised(trial: Trial, spirits: Spirits) {
-  spec meal = meal_for(trial, mood_at(spirits))
+pub proof fn meal_is_as_promised(trial: Trial, spirits: Spirits, is_raisin_held: Bool) {
+  spec meal = meal_for(trial, mood_at(spirits), is_raisin_held)
   spec was_right = trial.choice == trial.plan.prediction
   claim (meal.helpings == 3) == (was_right and spirits <= 1)
   claim (meal.helpings == 2) == (was_right and 2 <= spirits <= 3)
@@ -53,6 +53,6 @@ pub proof fn meal_is_as_promised(trial: Trial, spirits: Spirits) {
     :lamp => 5
   }
 
-  spec raisin = if trial.choice == trial.plan.setup.raisin { 1 } else { 0 }
+  spec raisin = if trial.choice == trial.plan.setup.raisin and not is_raisin_held { 1 } else { 0 }
   claim meal.nibbles() == helping * Int(meal.helpings) + raisin
 }

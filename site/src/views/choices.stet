@@ -5,7 +5,6 @@ import ../preferences
 import ../rules/box { Choice }
 import ../rules/diary { visits_in }
 import ../rules/doubt { brings_inquiry, doubt_reached }
-import ../rules/treats { meal_for }
 import ../rules/trials { Trial }
 import ../story/temptations { temptation }
 import ./symbols { ChoiceIcon, TheoryTag }
@@ -45,7 +44,7 @@ pub view Choices() {
 // A hint shows nothing that a careful rat couldn't work out from the notebook and the box.
 view Hint(choice: Choice) {
   live trial = Trial { plan: play.plan, choice }
-  live meal = meal_for(@trial, play.feeling)
+  live meal = play.on_show.offer(choice)
   live nibbles = @meal.nibbles()
   live reached = doubt_reached(play.doubt, @trial, @meal)
   live backers = play.plan.backers(choice)

@@ -46,3 +46,10 @@ test "with hints off, nothing says which choice would bring an inquiry" {
   expect tab.count(css(".hint > *")) == 0 and not tab.has_text(css(".bench"), "inquiry")
   expect tab.texts(css("#doubt .figure")) == ["7 of 8"]
 }
+
+test "while he has the raisin, no hint offers its nibble" {
+  tab = open_game([:nap; 9], week_seed: each(0, 1, 2, 3, 4_294_967_295))
+  expect tab.texts(css(".reward")) == ["+4 nibbles"] and tab.count(css("#hint-nap .reward")) == 1
+  tab.click("Take a nap")
+  expect tab.texts(css(".meal")) == ["You get 2 helpings of oatcake: +4 nibbles."]
+}

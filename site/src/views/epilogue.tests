@@ -24,8 +24,8 @@ test "an honest raisin chaser gets her paper retracted, and doesn't collect her 
   expect tab.is_visible("1 of 8 papers published")
   expect tab.texts(css(".found")) == ["Retracted: A Rat Too Good to Be True"]
   expect tab.is_visible("Let her pass, believing in Stomach")
-  expect tab.is_visible("After 54 nibbles, you are sleek.")
-  expect tab.has_text(css(".thanks"), "was paid 54 nibbles")
+  expect tab.is_visible("After 42 nibbles, you are sleek.")
+  expect tab.has_text(css(".thanks"), "was paid 42 nibbles")
   expect tab.texts(css(".nest li"))[..2] == ["a paper clip", "the professor’s button"]
 }
 
@@ -52,7 +52,7 @@ test "each paper is collected once, and outlasts its week" {
   second = open_game([:nap; 28], stage: :published)
   expect second.texts(css(".found"))
     == ["The Raisin Is the Reason", "Retracted: A Rat Too Good to Be True"]
-  expect second.is_visible("Your best week: 62 nibbles")
+  expect second.is_visible("Your best week: 59 nibbles")
 }
 
 test "a rat that thwarts her and never visits drives her out of the field" {
