@@ -1,6 +1,8 @@
 import test_tabs { BrowserTab, TabStorageArea, css, open_blank_tab, open_tab }
 import ./rules/game { Stage }
-import ./visitor { open_game, open_saved, saved_game }
+import ./rules/rats { scripted_week }
+import ./views/choices { label }
+import ./visitor { open_game, open_older, open_saved, raisin_chase, saved_game, seed }
 
 with test_tabs
 
@@ -235,6 +237,37 @@ test "a week that ended before the professor is judged again, and its old paper 
   tab.store(:unsent, "shelf", `{"findings":[],"most_nibbles":22}`)
   tab.reload()
   expect tab.count(css(".found")) == 2 and tab.is_visible("Your best week: 99 nibbles")
+}
+
+test "a week from before he took raisins keeps what it ate, and goes without from its next trial" {
+  // The inquiry followed trial 8. That version paid 13 nibbles by then, and 3 for trial 9.
+  tab = open_older(raisin_chase()[..9], stage: :revealed)
+  expect tab.texts(css(".meal")) == ["You get 2 helpings of dry pellet and the raisin: +3 nibbles."]
+  expect tab.texts(css("#rat .figure")) == ["16 nibbles"]
+
+  for (number, total) in [(10, 17), (11, 18), (12, 19), (13, 21)] {
+    while tab.count(css(".onward")) > 0 { tab.click(css(".onward")) }
+    expect tab.is_visible("Trial {number} of 28. Her prediction is sealed.")
+    tab.click(label(raisin_chase()[number - 1]))
+    tab.reload()
+    expect tab.texts(css("#rat .figure")) == ["{total} nibbles"]
+  }
+}
+
+test "a Friday that was won by a raisin, before he took raisins, stays won" {
+  // This Friday came to 15 nibbles, and would now come to 14.
+  choices = scripted_week(seed, "-----++-+-++--++++++").trials.map(trial => trial.choice)
+  expect not open_game(choices).texts(css(".nest li")).has("a cheese flag")
+
+  tab = open_older(choices)
+  tab.click("Take a nap")
+  expect tab.texts(css(".nest li")).has("a cheese flag")
+}
+
+test "a week that ended before he took raisins keeps its paper's nibbles" {
+  tab = open_older(raisin_chase(), stage: :published)
+  expect tab.has_text(css(".thanks"), "was paid 54 nibbles")
+  expect tab.is_visible("Your best week: 54 nibbles")
 }
 
 test "if storage is full, a drop still stands, and the next move with room saves it" {

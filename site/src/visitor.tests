@@ -35,6 +35,12 @@ pub fn open_saved(saved: Str) -> BrowserTab {
   tab
 }
 
+// A week under `seed`, as it was saved before he took raisins.
+pub fn open_older(choices: [Choice], stage: Stage = :choosing) -> BrowserTab {
+  names = choices.map(choice => "\"{choice.name}\"").join(",")
+  open_saved("\{\"seed\":{seed},\"choices\":[{names}],\"stage\":\"{stage.name}\",\"drops\":[]}")
+}
+
 // The choices of a rat that follows the raisin all week.
 pub fn raisin_chase() -> List<Choice> {
   study_of(seed, plan => plan.setup.raisin).trials.map(trial => trial.choice)

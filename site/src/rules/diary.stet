@@ -23,15 +23,16 @@ pub data Entry {
 pub fn Entry.mood(self) -> Mood { mood_at(@spirits) }
 pub fn Entry.changed_her_mind(self) -> Bool { @favorite != @trial.plan.favorite }
 
-pub fn diary_of(week: Study, drops: [Drop]) -> List<Entry> {
+// The first `older_trials` were played before he took raisins, and are fed as they were then.
+pub fn diary_of(week: Study, drops: [Drop], older_trials: Size = 0) -> List<Entry> {
   claim result.map(entry => entry.trial) == week.trials
-  claim every i in 0..result.size { is_true_to(week, drops, result, i) }
+  claim every i in 0..result.size { is_true_to(week, drops, older_trials, result, i) }
 
   var entries = List<Entry>(), spirits: Spirits = first_spirits
   for i, trial in week.trials {
     invariant entries.size == i and spirits == (entries.last()?.spirits else 5)
 
-    is_raisin_held = held_through(entries) is not none
+    is_raisin_held = i >= older_trials and held_through(entries) is not none
     meal = meal_for(trial, mood_at(spirits), is_raisin_held)
     reached = doubt_reached(doubt_after(entries, drops), trial, meal)
     has_inquiry = brings_inquiry(reached)
@@ -65,7 +66,13 @@ pub fn doubt_after(entries: [Entry], drops: [Drop]) -> Doubt {
 
 // A trial is fed by the spirits that it began with, and then changes them and his doubt. Any
 // inquiry comes last. The favorite that its entry announces is the one that she bets on next.
-spec fn is_true_to(week: Study, drops: [Drop], entries: [Entry], index: Int) -> Bool {
+spec fn is_true_to(
+  week: Study,
+  drops: [Drop],
+  older_trials: Size,
+  entries: [Entry],
+  index: Int,
+) -> Bool {
   require 0 <= index < entries.size
 
   entry = entries[index]
@@ -76,7 +83,7 @@ spec fn is_true_to(week: Study, drops: [Drop], entries: [Entry], index: Int) -> 
   usual = spirits_after(before, entry.trial)
   next = if index + 1 < week.trials.size { week.trials[index + 1].plan } else { week.sealed }
   entry.number == index + 1
-    and entry.is_raisin_held == follows_inquiry(entries, index)
+    and entry.is_raisin_held == (index >= older_trials and follows_inquiry(entries, index))
     and entry.meal == meal_for(entry.trial, mood_at(before), entry.is_raisin_held)
     and entry.has_inquiry == (reached >= 8)
     and entry.doubt == (if reached >= 8 { 0 } else { reached })
@@ -97,20 +104,28 @@ pub fn visits_in(entries: [Entry]) -> Int { entries.count(entry => entry.trial.c
 pub fn inquiries_in(entries: [Entry]) -> Size { entries.count(entry => entry.has_inquiry) }
 
 // A drop rewrites nothing that has happened, so it can't undo an inquiry or a day that was won.
-pub proof fn drop_leaves_the_past_alone(week: Study, before: [Drop], after: [Drop], latest: Drop) {
+pub proof fn drop_leaves_the_past_alone(
+  week: Study,
+  older_trials: Size,
+  before: [Drop],
+  after: [Drop],
+  latest: Drop,
+) {
   require after == before + [latest] and latest.before_trial > week.trials.size
-  claim diary_of(week, after) == diary_of(week, before)
+  claim diary_of(week, after, older_trials: older_trials)
+    == diary_of(week, before, older_trials: older_trials)
 
-  same_entries(week, before, after, week.trials.size)
+  same_entries(week, older_trials, before, after, week.trials.size)
 }
 
-proof fn same_entries(week: Study, one: [Drop], other: [Drop], count: Size) {
+proof fn same_entries(week: Study, older_trials: Size, one: [Drop], other: [Drop], count: Size) {
   require count <= week.trials.size
   require every i in 0..count {
     one.count(drop => drop.before_trial == i + 1) == other.count(drop => drop.before_trial == i + 1)
   }
 
-  claim diary_of(week, one)[..count] == diary_of(week, other)[..count]
+  claim diary_of(week, one, older_trials: older_trials)[..count]
+    == diary_of(week, other, older_trials: older_trials)[..count]
 
-  if count > 0 { same_entries(week, one, other, count - 1) }
+  if count > 0 { same_entries(week, older_trials, one, other, count - 1) }
 }

@@ -14,7 +14,11 @@ pub type Game {
   pub readonly choices: List<Choice>,
   pub readonly stage: Stage,
   pub readonly drops: List<Drop> = [],
+  // How many of the choices, from the end, were made in a version where he takes the raisin. An
+  // earlier version's save has none, so its week keeps what the rat was told that it ate.
+  pub readonly newer_choices: Size = 0,
 }
+  claim @newer_choices <= @choices.size
   claim @choices.size <= trial_count
   claim match @stage {
     :choosing => @choices.size < trial_count
@@ -35,6 +39,7 @@ pub fn Game.new(seed: u32) -> Game { Game { seed, choices: [], stage: :choosing 
 // A choice counts only while the envelope is sealed.
 pub fn Game.choose(edit self, choice: Choice) {
   claim @seed == old @seed and @drops == old @drops and @stage != :choosing
+  claim @older_trials() == old @older_trials()
   claim if old @stage == :choosing {
     @choices == old @choices + [choice]
   } else {
@@ -43,11 +48,13 @@ pub fn Game.choose(edit self, choice: Choice) {
 
   if @stage != :choosing { return }
   @choices.push(choice)
+  @newer_choices += 1
   @stage = :revealed
 }
 
 pub fn Game.move_on(edit self) {
   claim @seed == old @seed and @choices == old @choices and @drops == old @drops
+  claim @older_trials() == old @older_trials()
 
   // Every fourth result leads to her call, and nothing leads back to one that has been read.
   claim if old @stage == :revealed and @choices.size % 4 == 0 {
@@ -69,7 +76,7 @@ pub fn Game.move_on(edit self) {
 // Returns whether the choice counted.
 pub fn Game.choose_from(edit self, seen: Game, choice: Choice) -> Bool {
   claim result == (old self == seen and seen.stage == :choosing)
-  claim @drops == old @drops
+  claim @drops == old @drops and @older_trials() == old @older_trials()
 
   // A choice answers the trial that the player saw, or none at all.
   claim if result {
@@ -85,6 +92,7 @@ pub fn Game.choose_from(edit self, seen: Game, choice: Choice) -> Bool {
 
 pub fn Game.move_on_from(edit self, seen: Game) {
   claim @seed == old @seed and @choices == old @choices and @drops == old @drops
+  claim @older_trials() == old @older_trials()
   claim (@stage != old @stage) == (old self == seen and seen.stage is :revealed | :evening)
 
   if self == seen { @move_on() }
@@ -93,6 +101,7 @@ pub fn Game.move_on_from(edit self, seen: Game) {
 pub fn Game.drop_from(edit self, seen: Game) {
   // All that her plans depend on is left alone.
   claim @seed == old @seed and @choices == old @choices and @stage == old @stage
+  claim @older_trials() == old @older_trials()
 
   claim if old self == seen and seen.keepsake_to_drop() is some(keepsake) {
     @drops == seen.drops + [Drop { keepsake, before_trial: seen.choices.size + 1 }]
@@ -147,7 +156,10 @@ pub fn Game.study(self) -> Study {
   replay(@seed, @choices)
 }
 
-pub fn Game.diary(self) -> List<Entry> { diary_of(@study(), @drops) }
+// How many trials were played in a version where he never took the raisin.
+pub fn Game.older_trials(self) -> Size { @choices.size - @newer_choices }
+
+pub fn Game.diary(self) -> List<Entry> { diary_of(@study(), @drops, older_trials: @older_trials()) }
 
 // The keepsake that would be dropped now, if one can be.
 pub fn Game.keepsake_to_drop(self) -> Day? {

@@ -29,6 +29,12 @@ test "a saved game whose stage doesn't fit its choices is refused" {
   expect json.try_decode<Game>(saved.replace("choosing", "revealed")) is none
 }
 
+test "a saved game that counts more newer choices than it has is refused" {
+  saved = `{"seed":7,"choices":["nap"],"stage":"revealed","newer_choices":1}`
+  expect json.try_decode<Game>(saved)?.older_trials() == some(0)
+  expect json.try_decode<Game>(saved.replace(":1", ":2")) is none
+}
+
 test "a game reads back as it was saved, at every stage" (seed: u32, pattern: [Choice]) {
   var week = Game(seed)
   while week.stage != :published {

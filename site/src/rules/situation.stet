@@ -22,7 +22,7 @@ pub data Situation {
 
 pub fn situation_in(current: Game) -> Situation {
   claim result.week == replay(current.seed, current.choices)
-  claim result.entries == diary_of(result.week, current.drops)
+  claim result.entries == diary_of(result.week, current.drops, older_trials: current.older_trials())
   claim result.spirits == (result.entries.last()?.spirits else 5)
   claim result.doubt == doubt_after(result.entries, current.drops)
 
@@ -37,7 +37,7 @@ pub fn situation_in(current: Game) -> Situation {
   claim never panics
 
   week = current.study()
-  entries = diary_of(week, current.drops)
+  entries = diary_of(week, current.drops, older_trials: current.older_trials())
   spirits = entries.last()?.spirits else first_spirits
   doubt = doubt_after(entries, current.drops)
   outcome: Entry? = if current.stage == :choosing { none } else { entries.last() }
