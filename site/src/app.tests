@@ -158,7 +158,16 @@ fn Audit.play(edit self, tab: BrowserTab, followed: Int) {
   briefing = tab.texts(css(".setup"))[0]
   statements = tab.texts(css(".statement"))
   color = if briefing.contains("amber") { "Amber" } else { "Blue" }
-  expect briefing.starts_with("The raisin is by {forecasts[0].place},")
+  bait = if @trials_without_raisin == 0 { "The raisin" } else { "The raisin’s empty dish" }
+  expect briefing.starts_with("{bait} is by {forecasts[0].place},")
+  last_held = min(@slips.size + @trials_without_raisin, 28)
+  expect tab.texts(css(".custody")).join("")
+    == if @trials_without_raisin == 0 {
+      ""
+    } else {
+      "Professor Vetch has the raisin through trial {last_held}."
+    }
+
   expect statements[1].ends_with(": {forecasts[1].noun}.")
   expect statements[2].ends_with(": {forecasts[2].noun}.")
   expect forecasts[3] == if briefing.contains("humming") { :visit } else { :nap }

@@ -27,6 +27,8 @@ pub live inquiries = inquiries_in(@entries)
 pub live nest = nest_of(@entries, @current.drops)
 pub live outcome = @on_show.outcome
 pub live plan = @on_show.plan
+pub live raisin_held_through = @on_show.raisin_held_through
+pub live is_raisin_held = @raisin_held_through is not none
 
 // Without this, a reload before the first choice would seal a different envelope.
 task save_first_game {

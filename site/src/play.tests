@@ -206,11 +206,12 @@ test "a week from before the professor opens at the same envelope, and is judged
   naps = List.filled(10, `"nap"`).join(",")
   tab = open_saved(`{"seed":1,"choices":[` + naps + `],"stage":"choosing"}`)
 
-  // This is the trial that the earlier version showed for that save.
+  // This is the trial that the earlier version showed for that save, but for the raisin.
   expect tab.texts(css(".report > *")) == [
     "Trial 11 of 28. Her prediction is sealed.",
     "She’s betting on Habit against Friendship",
-    "The raisin is by the bed, the lamp is blue, and she is humming.",
+    "The raisin’s empty dish is by the bed, the lamp is blue, and she is humming.",
+    "Professor Vetch has the raisin through trial 13.",
   ]
   expect tab.texts(css("#doubt dd")) == ["1 of 8", "1 inquiry so far"]
   expect tab.texts(css(".nest li")) == ["a paper clip"]

@@ -18,6 +18,8 @@ pub data Situation {
   outcome: Entry?,
   // The plan of the trial that's on show.
   plan: Plan,
+  // While he has the raisin, the last trial for which he has it.
+  raisin_held_through: Int?,
 }
 
 pub fn situation_in(current: Game) -> Situation {
@@ -46,12 +48,19 @@ pub fn situation_in(current: Game) -> Situation {
     proof envelope_is_never_swapped(current.seed, current.choices, current.choices.size - 1)
   }
 
-  Situation { week, entries, spirits, doubt, outcome, plan }
+  // A result shows the raisin where it was in that trial, and her call looks to the morning.
+  raisin_held_through: Int? = if current.stage == :revealed and outcome is some(entry) {
+    if entry.is_raisin_held { held_through(entries) else entry.number } else { none }
+  } else {
+    held_through(entries)
+  }
+
+  Situation { week, entries, spirits, doubt, outcome, plan, raisin_held_through }
 }
 
 // What a choice would get to eat while the envelope is sealed, which its hint offers.
 pub fn Situation.offer(self, choice: Choice) -> Meal {
-  meal_for(Trial { plan: @plan, choice }, mood_at(@spirits), held_through(@entries) is not none)
+  meal_for(Trial { plan: @plan, choice }, mood_at(@spirits), @raisin_held_through is not none)
 }
 
 // From the player's side: whatever you choose, you're judged by the plan that you were facing.

@@ -16,3 +16,12 @@ pub table protest(count: Int) -> Str {
 pub fn aftermath(entry: Entry) -> Text {
   "His doubt returns to 0, and she’s left {entry.mood().name}."
 }
+
+// `last_trial` is the last one for which he'll have the raisin.
+pub fn seizure(entry: Entry, last_trial: Int) -> Text {
+  "He’s taking the raisin as evidence{if entry.is_raisin_held { " again" } else { "" }}, through trial {last_trial}."
+}
+
+pub fn custody(last_trial: Int) -> Text {
+  "Professor Vetch has the raisin through trial {last_trial}."
+}

@@ -4,13 +4,23 @@ import ../rules/mood { Mood }
 import ../rules/theories { Theory }
 import ./inquiries { protest }
 
-pub fn before_trial(number: Int, favorite: Theory) -> Str {
+pub fn before_trial(number: Int, favorite: Theory, is_raisin_held: Bool) -> Str {
   if number == 1 {
     return "Hello, Subject 9. I’m Ines. I have one week to predict you, or there’s no thesis."
   }
 
+  // Her usual musings on Stomach would promise a raisin.
+  if is_raisin_held and favorite == :stomach { return excuses[number % 4] }
+
   musings(favorite)[number % 5]
 }
+
+const excuses: [Str; 4] = [
+  "It’s only a dish today. Try to remember how it smelled.",
+  "I asked for it back. He asked me to put that in writing.",
+  "A true stomach would go to the dish anyway. No pressure.",
+  "It has an exhibit number now. It’s doing better than I am.",
+]
 
 pub fn after_trial(entry: Entry, inquiry_count: Int) -> Str {
   if entry.has_inquiry { return protest(inquiry_count) }

@@ -6,6 +6,10 @@
 h2 { font-size: 1.15rem; }
 .hit { color: var(--hit); }
 .miss { color: var(--miss); }
+.custody, .seizure { color: var(--miss); font-weight: 700; }
+
+/* The extra line fits in the usual height, so that the choices stay where they were. */
+.report:has(.custody) { gap: 0; margin-block: -2px; }
 
 .inquiry { padding: 4px 10px; border-inline-start: 4px solid var(--miss); background: #f8dfd6; animation: arrive .4s .3s backwards; }
 h3 { color: var(--miss); font-size: 1.05rem; }

@@ -1,9 +1,10 @@
 // The sealed prediction, and what came of it.
 import ../play
 import ../rules/diary { Entry }
+import ../rules/evidence { held_through }
 import ../rules/study { trial_count, trials_a_day }
 import ../rules/trials { Plan }
-import ../story/inquiries { accusation, aftermath }
+import ../story/inquiries { accusation, aftermath, custody, seizure }
 import ./onward { Onward }
 import ./symbols { ChoiceIcon, TheoryTag }
 
@@ -25,6 +26,9 @@ pub view Envelope() {
       } else {
         <Briefing plan={play.plan} number={@number}/>
       }
+      if play.raisin_held_through is some(last_trial) {
+        <p class="custody">{custody(last_trial)}</p>
+      }
     </div>
     if play.outcome is not none {
       <Onward>
@@ -43,7 +47,7 @@ view Briefing(plan: Plan, number: Int) {
     <TheoryTag theory={plan.rival}/>
   </p>
   <p class="setup">
-    "The raisin is by "
+    if play.is_raisin_held { "The raisin’s empty dish is by " } else { "The raisin is by " }
     <b>{plan.setup.raisin.place}</b>
     ", the lamp is "
     <b>{plan.setup.lamp.name}</b>
@@ -71,6 +75,9 @@ view Outcome(entry: Entry) {
       <h3>"Professor Vetch holds an inquiry!"</h3>
       <p class="accusation">{accusation(play.inquiries)}</p>
       <p>{aftermath(entry)}</p>
+      if held_through(play.entries) is some(last_trial) {
+        <p class="seizure">{seizure(entry, last_trial)}</p>
+      }
     </div>
   }
 }

@@ -1,6 +1,7 @@
 import test_tabs { BrowserTab, css }
 import ../rules/box { Choice }
-import ../visitor { open_game }
+import ../rules/rats { raisin_game, study_of }
+import ../visitor { open_game, open_script, raisin_chase, seed }
 import ./choices { label }
 
 with test_tabs
@@ -33,10 +34,88 @@ test "an inquiry is a scene in its trial's result, and takes no extra click" {
     "Professor Vetch holds an inquiry!",
     "“No honest rat is this obliging, Ms. Duarte. I shall need your notebook.”",
     "His doubt returns to 0, and she’s left worried.",
+    "He’s taking the raisin as evidence, through trial 13.",
   ]
   expect tab.has_text(css(".remark"), "Professor, I swear")
   tab.click("Next trial")
   expect tab.is_visible("Trial 10 of 28. Her prediction is sealed.")
   tab.click("Take a nap")
   expect tab.count(css(".inquiry")) == 0
+}
+
+test "the page says how long he has the raisin, with hints on or off, overnight and after a reload" {
+  set_time_limit(120s)
+  tab = open_game([:nap; 9], stage: :revealed)
+  if each(true, false) { tab.click("Hints") }
+  expect tab.count(css(".custody")) == 0
+
+  // These lead through trials 10 to 12, Wednesday night and trial 13.
+  for move in [
+    "Next trial",
+    "Take a nap",
+    "Next trial",
+    "Take a nap",
+    "Next trial",
+    "Take a nap",
+    "End the day",
+    "Sleep until Thursday",
+    "Take a nap",
+  ] {
+    tab.click(move)
+    tab.reload()
+    expect tab.texts(css(".custody")) == ["Professor Vetch has the raisin through trial 13."]
+  }
+
+  tab.click("Next trial")
+  expect tab.count(css(".custody")) == 0 and tab.has_text(css(".setup"), "The raisin is by")
+}
+
+test "he has the raisin on the night of its inquiry, and not on the night after its last trial" {
+  expect open_game(raisin_chase()[..8], stage: :evening).texts(css(".custody"))
+    == ["Professor Vetch has the raisin through trial 12."]
+  expect open_game(raisin_chase()[..12], stage: :evening).count(css(".custody")) == 0
+}
+
+test "he has the raisin no longer than the week, and the next week begins with it" {
+  tab = open_game([:nap; 25])
+  expect tab.texts(css(".custody")) == ["Professor Vetch has the raisin through trial 28."]
+  for _ in 0..3 {
+    tab.click("Take a nap")
+    tab.click(css(".onward"))
+  }
+
+  expect tab.count(css(".custody")) == 0
+  tab.click("Read her paper")
+  tab.click("Study her again")
+  expect tab.count(css(".custody")) == 0
+  place = Choice.from_name(tab.attribute(css(".raisin"), "data-place") else "")
+  tab.click(label(place else panic("the raisin isn't in the box")))
+  expect tab.texts(css("#rat .figure")) == ["2 nibbles"]
+}
+
+test "an inquiry after the last trial takes no raisin" {
+  choices = raisin_game(seed, "+-+-" + "+".repeat(24)).choices
+  tab = open_game(choices, stage: :revealed)
+  expect tab.count(css(".inquiry")) == 1 and not tab.has_text(css(".inquiry"), "raisin")
+}
+
+test "an inquiry while he has the raisin gives one date for its return" {
+  choices = study_of(seed, plan => plan.forecast(:lamp)).trials.map(trial => trial.choice)
+  expect open_game(choices[..10], stage: :revealed).texts(css(".seizure, .custody")) == [
+    "He’s taking the raisin as evidence again, through trial 14.",
+    "Professor Vetch has the raisin through trial 14.",
+  ]
+}
+
+test "a keepsake doesn't change how long he has the raisin" {
+  tab = open_game([:nap; 11])
+  tab.click("Drop a paper clip")
+  expect tab.texts(css("#doubt .figure, .custody"))
+    == ["Professor Vetch has the raisin through trial 13.", "0 of 8"]
+}
+
+test "while he has the raisin, she doesn't say that it's in the box" {
+  tab = open_script("+".repeat(each(8..12)))
+  expect tab.has_text(css(".setup"), "The raisin’s empty dish is by")
+  expect not tab.has_text(css(".remark"), "raisin")
 }

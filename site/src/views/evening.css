@@ -11,5 +11,6 @@ h2 { padding: 12px 18px 8px; font-size: 1.1rem; }
 .from-mom { justify-self: start; border-radius: 16px 16px 16px 2px; background: #c9d6f5; }
 .from-ines { justify-self: end; border-radius: 16px 16px 2px 16px; background: #ffe9b8; }
 
-footer { padding: 4px 18px 14px; text-align: end; }
+footer { display: flex; flex-wrap: wrap; align-items: baseline; justify-content: end; gap: 0 12px; padding: 4px 18px 14px; }
+.custody { margin: 6px auto 0 0; color: var(--gold); }
 footer :global(button) { margin-top: 6px; background: var(--gold); color: var(--ink); outline-color: var(--chalk); }

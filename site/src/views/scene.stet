@@ -43,7 +43,7 @@ view Remark() {
   live words: Text = if play.outcome is some(entry) {
     remarks.after_trial(entry, play.inquiries)
   } else {
-    remarks.before_trial(play.current.trial_number(), play.plan.favorite)
+    remarks.before_trial(play.current.trial_number(), play.plan.favorite, play.is_raisin_held)
   }
 
   <p class="remark" key={@words}>{@words}</p>
