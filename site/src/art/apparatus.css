@@ -16,7 +16,7 @@
 .lever { transform-origin: 205px 336px; transition: rotate .15s .35s; }
 .pressed { rotate: 56deg; }
 
-.eaten path { opacity: 0; transition: opacity .2s .5s; }
+.eaten :global(.fruit) { opacity: 0; transition: opacity .2s .5s; }
 .noise { stroke: none; font: italic 700 22px var(--serif); animation: arrive .3s .4s backwards; }
 
 @keyframes swing { 15% { rotate: 12deg; } 45% { rotate: -7deg; } 75% { rotate: 4deg; } }

@@ -2,11 +2,12 @@
 import ../rules/box { Choice, Lamp }
 import ../rules/theories { Theory }
 import ../rules/trials { Plan }
+import ./food { Raisin }
 import ./rat { Rat }
 
 const floor = 378
 
-pub view Apparatus(plan: Plan, choice: Choice?) {
+pub view Apparatus(plan: Plan, choice: Choice?, is_raisin_held: Bool) {
   <rect x="24" y="214" width="640" height="184" rx="12" fill="#b9844f"/>
   <rect x="36" y="226" width="616" height="160" rx="5" fill="#f6ead0"/>
   <Decor theory={plan.favorite}/>
@@ -21,17 +22,12 @@ pub view Apparatus(plan: Plan, choice: Choice?) {
   </g>
   <g
     class="raisin"
-    class.eaten={choice == some(plan.setup.raisin)}
+    class.eaten={choice == some(plan.setup.raisin) and not is_raisin_held}
     data-place={plan.setup.raisin.name}
     transform="translate({raisin_x(plan.setup.raisin)} {floor})"
   >
     <ellipse cy="4" rx="20" ry="5" fill="#fff" stroke-width="1.5"/>
-    <path
-      d="M-10-2 q-2-9 7-10 q5-3 10 1 q6 5 1 11 q-10 5 -18-2Z"
-      fill="#6b2f5b"
-      stroke-width="1.5"
-    />
-    <path d="M-5-7 q4 2 9-1 M-4-2 q4-2 8 0" fill="none" stroke="#b87ba6" stroke-width="1.2"/>
+    if not is_raisin_held { <Raisin/> }
   </g>
   if choice is some(made) { <Noise choice={made}/> }
 }

@@ -1,4 +1,5 @@
 // Professor Vetch, who rises from behind the box as his doubt grows.
+import ./food { Raisin }
 
 // `doubt` is 8 during an inquiry. The origin is the middle of his face.
 pub view Professor(doubt: Int, is_inquiring: Bool) {
@@ -26,5 +27,18 @@ view Magnifier() {
     <circle cx="14" cy="0" r="14" fill="#e8f6fb"/>
     <circle cx="15" cy="2" r="5"/>
     <circle cx="37" cy="42" r="7" fill="#efc7a8"/>
+  </g>
+}
+
+// He holds it up beside him. It doesn't loom as he does, so that it never hides the chalkboard.
+pub view EvidenceBag() {
+  <g class="evidence" stroke-width="1.6">
+    <path d="M138 228 l46-62 l15 11 l-36 51Z" fill="#7b6a4d"/>
+    <rect x="200" y="153" width="84" height="57" rx="4" fill="#f2fafd"/>
+    <path d="M200 160 h84 v17 h-84Z" fill="#b23a31"/>
+    <text x="245" y="173" font-size="12" font-weight="700" fill="#fff" text-anchor="middle">"EVIDENCE"</text>
+    <g transform="translate(242 201) scale(1.4)"><Raisin/></g>
+    <circle cx="196" cy="167" r="11" fill="#efc7a8"/>
+    <ellipse cx="203" cy="160" rx="8" ry="4" fill="#efc7a8"/>
   </g>
 }

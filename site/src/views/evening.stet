@@ -1,5 +1,6 @@
 // The lab after dark, where the rat overhears her call home.
 import ../art/ines { Ines }
+import ../art/professor { EvidenceBag, Professor }
 import ../art/rat { Rat }
 import ../art/room { Chalkboard, LabWindow }
 import ../play
@@ -41,11 +42,13 @@ pub view Evening() {
 }
 
 view NightScene() {
+  live evidence = if play.is_raisin_held { ". Professor Vetch holds the raisin in an evidence bag" } else { "" }
+
   <svg
     class="drawing"
     viewBox="0 0 900 300"
     role="img"
-    aria-label="Ines is on the phone, looking {play.feeling.name}"
+    aria-label="Ines is on the phone, looking {play.feeling.name}{@evidence}"
   >
     <g opacity="0.7">
       <LabWindow is_night={true}/>
@@ -55,6 +58,12 @@ view NightScene() {
         played={play.entries.size}
       />
     </g>
+    if play.is_raisin_held {
+      <g transform="translate(0 68)">
+        <EvidenceBag/>
+        <Professor doubt={play.doubt} is_inquiring={false}/>
+      </g>
+    }
     <path d="M578 52 h64 L810 284 H410Z" fill="#ffd98a" opacity="0.2" stroke="none"/>
     <path d="M610 0 v22 M574 54 a36 32 0 0 1 72 0Z" fill="#e9a92c"/>
     <g transform="translate(752 116)"><Ines feeling={play.feeling} pose={:phoning}/></g>

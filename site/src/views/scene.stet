@@ -2,7 +2,7 @@
 import ../art/apparatus { Apparatus }
 import ../art/food { Helpings }
 import ../art/ines { Ines }
-import ../art/professor { Professor }
+import ../art/professor { EvidenceBag, Professor }
 import ../art/room { Chalkboard, Humming, LabWindow, Worktop }
 import ../play
 import ../rules/diary { hits_in }
@@ -11,13 +11,14 @@ import ../story/remarks
 
 pub view Scene() {
   live is_inquiry = play.outcome?.has_inquiry else false
+  live evidence = if play.is_raisin_held { ". He holds the raisin in an evidence bag" } else { "" }
 
   <div class="scene" class.tense={@is_inquiry}>
     <svg
       class="drawing"
       viewBox="0 0 900 420"
       role="img"
-      aria-label="Professor Vetch and Ines, who looks {play.feeling.name}, watch you in a box with a bell, a lever and a bed"
+      aria-label="Professor Vetch and Ines, who looks {play.feeling.name}, watch you in a box with a bell, a lever and a bed{@evidence}"
     >
       <LabWindow is_night={false}/>
       <Chalkboard
@@ -25,11 +26,16 @@ pub view Scene() {
         hits={hits_in(play.entries)}
         played={play.entries.size}
       />
+      if play.is_raisin_held { <EvidenceBag/> }
       <Professor
         doubt={if @is_inquiry { doubt_for_inquiry } else { play.doubt }}
         is_inquiring={@is_inquiry}
       />
-      <Apparatus plan={play.plan} choice={play.outcome?.trial.choice}/>
+      <Apparatus
+        plan={play.plan}
+        choice={play.outcome?.trial.choice}
+        is_raisin_held={play.is_raisin_held}
+      />
       <g transform="translate(782 168)"><Ines feeling={play.feeling} pose={:working}/></g>
       <Worktop/>
       if play.outcome is some(entry) { <Helpings meal={entry.meal}/> }

@@ -39,3 +39,33 @@ test "the professor looms as his doubt grows, and most of all at an inquiry" {
 
   expect (tab.attribute(css(".professor"), "style") else "").contains("110px 186px")
 }
+
+// This counts the raisins that are drawn in the box, and in his bag.
+fn drawn_raisins(tab: BrowserTab) -> (Int, Int) {
+  expect tab.count(css(".evidence")) == tab.count(css(".evidence .fruit"))
+  (tab.count(css(".raisin .fruit")), tab.count(css(".evidence .fruit")))
+}
+
+test "the raisin is drawn in his bag and not in the box, from trial 10 through trial 13" {
+  tab = open_game([:nap; 8])
+  for number in 9..=14 {
+    drawn = if 10 <= number <= 13 { (0, 1) } else { (1, 0) }
+    expect (number, drawn_raisins(tab)) == (number, drawn)
+    tab.click("Take a nap")
+    expect (number, drawn_raisins(tab)) == (number, drawn)
+    tab.click(css(".onward"))
+    if number == 12 {
+      tab.reload()
+      expect drawn_raisins(tab) == (0, 1)
+      tab.click("Sleep until Thursday")
+    }
+  }
+}
+
+test "a new week begins with the raisin in the box, though he had it when the last one was left" {
+  tab = open_game([:nap; 10])
+  expect (tab.attribute(css(".scene svg"), "aria-label") else "").ends_with("in an evidence bag")
+  tab.click("New week")
+  tab.click("Start over")
+  expect drawn_raisins(tab) == (1, 0)
+}
