@@ -80,6 +80,7 @@ test "the help explains the professor, and no keepsake is dropped behind it" {
     "rises by 1, or by 2 if your treat comes to 5 nibbles or more",
     "At 8 he holds an inquiry",
     "her spirits fall to 3 of 10",
+    "takes the raisin as evidence, so for the next 4 trials",
     "drop your oldest to take off 3",
     "a paper with 16 right or more is retracted",
   ] {

@@ -269,6 +269,9 @@ test "a week that ended before he took raisins keeps its paper's nibbles" {
   tab = open_older(raisin_chase(), stage: :published)
   expect tab.has_text(css(".thanks"), "was paid 54 nibbles")
   expect tab.is_visible("Your best week: 54 nibbles")
+  tab.click("Appendix: every trial")
+  expect tab.has_text(css("details"), "An inquiry followed.")
+  expect not tab.has_text(css("details"), "had the raisin")
 }
 
 test "if storage is full, a drop still stands, and the next move with room saves it" {

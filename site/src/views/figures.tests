@@ -51,7 +51,23 @@ test "the paper counts the inquiries, and its appendix shows each inquiry and ea
 
   expect events == [
     "8: An inquiry followed.",
+    "9: Vetch had the raisin.",
+    "10: Vetch had the raisin.",
+    "11: Vetch had the raisin.",
+    "12: Vetch had the raisin.",
     "16: Dropped a paper clip first. Dropped the professor’s button first.",
     "22: An inquiry followed.",
+    "23: Vetch had the raisin.",
+    "24: Vetch had the raisin.",
+    "25: Vetch had the raisin.",
+    "26: Vetch had the raisin.",
   ]
+}
+
+test "the appendix marks the eleven trials in which he had a napper's raisin, and no others" {
+  tab = open_game([:nap; 28], stage: :published, week_seed: each(1, 2027))
+  tab.click("Appendix: every trial")
+  cells = tab.texts(css("details tbody tr > :nth-child(4)"))
+  expect List.filled_by(28, i => i + 1).filter(number => cells[number - 1].contains("raisin"))
+    == [10, 11, 12, 13, 18, 19, 20, 21, 26, 27, 28]
 }

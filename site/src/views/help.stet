@@ -3,6 +3,7 @@ import widgets/dialog
 import ../rules/doubt {
   doubt_for_inquiry, lavish_nibbles, relief_per_keepsake, spirits_after_inquiry,
 }
+import ../rules/evidence { trials_in_evidence }
 import ../rules/mood { top_spirits }
 import ../rules/paper { hits_for_fame, hits_to_pass, visits_to_be_adopted }
 import ../rules/study { trial_count }
@@ -25,7 +26,7 @@ pub view Help(on.close) {
       </p>
       <p>
         <b>"Mind the professor. "</b>
-        "Each time she’s right, his doubt rises by 1, or by 2 if your treat comes to {lavish_nibbles} nibbles or more without the raisin. Each time she’s wrong, it falls by 2. At {doubt_for_inquiry} he holds an inquiry: you’re fed as usual, and then his doubt returns to 0, and her spirits fall to {spirits_after_inquiry} of {top_spirits} if they’re higher."
+        "Each time she’s right, his doubt rises by 1, or by 2 if your treat comes to {lavish_nibbles} nibbles or more without the raisin. Each time she’s wrong, it falls by 2. At {doubt_for_inquiry} he holds an inquiry: you’re fed as usual, and then his doubt returns to 0, and her spirits fall to {spirits_after_inquiry} of {top_spirits} if they’re higher. He also takes the raisin as evidence, so for the next {trials_in_evidence} trials you can’t eat it, though Stomach still expects you at its dish."
       </p>
       <p>
         <b>"Distract him. "</b>

@@ -46,6 +46,7 @@ fn trial_row(entry: Entry, drops: [Drop]) -> TrialRow {
   sound = if plan.setup.is_humming { "humming" } else { "silent" }
   var events: List<Text> =
     dropped_before(entry.number, drops).map(day => "Dropped {day.keepsake} first.")
+  if entry.is_raisin_held { events.push("Vetch had the raisin.") }
   if entry.has_inquiry { events.push("An inquiry followed.") }
 
   TrialRow {
