@@ -19,7 +19,10 @@ pub fn aftermath(entry: Entry) -> Text {
 
 // `last_trial` is the last one for which he'll have the raisin.
 pub fn seizure(entry: Entry, last_trial: Int) -> Text {
-  "He’s taking the raisin as evidence{if entry.is_raisin_held { " again" } else { "" }}, through trial {last_trial}."
+  // If he already has it, the result says for how long.
+  if entry.is_raisin_held { return "He’s taking the raisin as evidence all over again." }
+
+  "He’s taking the raisin as evidence, through trial {last_trial}."
 }
 
 pub fn custody(last_trial: Int) -> Text {

@@ -102,7 +102,7 @@ test "an inquiry after the last trial takes no raisin" {
 test "an inquiry while he has the raisin gives one date for its return" {
   choices = study_of(seed, plan => plan.forecast(:lamp)).trials.map(trial => trial.choice)
   expect open_game(choices[..10], stage: :revealed).texts(css(".seizure, .custody")) == [
-    "He’s taking the raisin as evidence again, through trial 14.",
+    "He’s taking the raisin as evidence all over again.",
     "Professor Vetch has the raisin through trial 14.",
   ]
 }
