@@ -14,7 +14,11 @@ pub view Helpings(meal: Meal) {
 
 pub view Raisin() {
   <g class="fruit">
-    <path d="M-10-2 q-2-9 7-10 q5-3 10 1 q6 5 1 11 q-10 5 -18-2Z" fill="#6b2f5b" stroke-width="1.5"/>
+    <path
+      d="M-10-2 q-2-9 7-10 q5-3 10 1 q6 5 1 11 q-10 5 -18-2Z"
+      fill="#6b2f5b"
+      stroke-width="1.5"
+    />
     <path d="M-5-7 q4 2 9-1 M-4-2 q4-2 8 0" fill="none" stroke="#b87ba6" stroke-width="1.2"/>
   </g>
 }

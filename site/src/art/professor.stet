@@ -36,7 +36,9 @@ pub view EvidenceBag() {
     <path d="M138 228 l46-62 l15 11 l-36 51Z" fill="#7b6a4d"/>
     <rect x="200" y="153" width="84" height="57" rx="4" fill="#f2fafd"/>
     <path d="M200 160 h84 v17 h-84Z" fill="#b23a31"/>
-    <text x="245" y="173" font-size="12" font-weight="700" fill="#fff" text-anchor="middle">"EVIDENCE"</text>
+    <text x="245" y="173" font-size="12" font-weight="700" fill="#fff" text-anchor="middle">
+      "EVIDENCE"
+    </text>
     <g transform="translate(242 201) scale(1.4)"><Raisin/></g>
     <circle cx="196" cy="167" r="11" fill="#efc7a8"/>
     <ellipse cx="203" cy="160" rx="8" ry="4" fill="#efc7a8"/>

@@ -28,6 +28,13 @@ pub fn diary_of(week: Study, drops: [Drop], older_trials: Size = 0) -> List<Entr
   claim result.map(entry => entry.trial) == week.trials
   claim every i in 0..result.size { is_true_to(week, drops, older_trials, result, i) }
 
+  // No raisin is eaten in the four trials after an inquiry, and no other trial goes without.
+  claim every i in 0..result.size {
+    result[i].meal.has_raisin
+      == (result[i].trial.choice == result[i].trial.plan.setup.raisin
+        and (i < older_trials or not follows_inquiry(result, i)))
+  }
+
   var entries = List<Entry>(), spirits: Spirits = first_spirits
   for i, trial in week.trials {
     invariant entries.size == i and spirits == (entries.last()?.spirits else 5)
@@ -128,4 +135,21 @@ proof fn same_entries(week: Study, older_trials: Size, one: [Drop], other: [Drop
     == diary_of(week, other, older_trials: older_trials)[..count]
 
   if count > 0 { same_entries(week, older_trials, one, other, count - 1) }
+}
+
+// One more trial leaves the earlier entries as they were.
+pub proof fn same_past(
+  before: Study,
+  after: Study,
+  drops: [Drop],
+  older_trials: Size,
+  count: Size,
+) {
+  require count <= before.trials.size and after.trials.size == before.trials.size + 1
+  require after.trials[..before.trials.size] == before.trials
+  require after.trials[before.trials.size].plan == before.sealed
+  claim diary_of(after, drops, older_trials: older_trials)[..count]
+    == diary_of(before, drops, older_trials: older_trials)[..count]
+
+  if count > 0 { same_past(before, after, drops, older_trials, count - 1) }
 }

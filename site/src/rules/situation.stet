@@ -1,11 +1,11 @@
 // All that the page shows of a game. It's worked out here, where claims can cover it.
 import ./box { Choice }
-import ./diary { Entry, diary_of, doubt_after }
+import ./diary { Entry, diary_of, doubt_after, follows_inquiry, nibbles_in, same_past }
 import ./doubt { Doubt }
 import ./evidence { held_through }
 import ./game { Game }
 import ./mood { Spirits, first_spirits, mood_at }
-import ./study { Study, envelope_is_never_swapped, replay }
+import ./study { Study, envelope_is_never_swapped, replay, same_start }
 import ./treats { Meal, meal_for }
 import ./trials { Plan, Trial }
 
@@ -35,6 +35,14 @@ pub fn situation_in(current: Game) -> Situation {
   claim if result.outcome is some(entry) {
     entry == result.entries[current.trial_number() - 1] and entry.trial.plan == result.plan
   }
+
+  // The page is told that he has the raisin in just the trials that go without it.
+  claim (result.raisin_held_through is not none)
+    == if current.stage == :revealed {
+      result.entries[current.trial_number() - 1].is_raisin_held
+    } else {
+      result.entries.size < 28 and follows_inquiry(result.entries, result.entries.size)
+    }
 
   claim never panics
 
@@ -69,6 +77,24 @@ pub proof fn choice_opens_the_envelope_on_show(before: Game, after: Game, choice
   require after.seed == before.seed and after.choices == before.choices + [choice]
   claim situation_in(after).outcome?.trial
     == some(Trial { plan: situation_in(before).plan, choice })
+}
+
+// A hint offers just what its choice then gets. That's all that is added to the count of nibbles,
+// since no earlier meal changes, even in a week that an earlier version began.
+pub proof fn choice_gets_what_was_offered(before: Game, after: Game, choice: Choice) {
+  require before.stage == :choosing and after.stage != :choosing
+  require after.seed == before.seed and after.choices == before.choices + [choice]
+  require after.drops == before.drops and after.older_trials() == before.older_trials()
+
+  spec offered = situation_in(before).offer(choice)
+  claim situation_in(after).outcome?.meal == some(offered)
+  claim situation_in(after).entries[..before.choices.size] == situation_in(before).entries
+  claim nibbles_in(situation_in(after).entries)
+    == nibbles_in(situation_in(before).entries) + offered.nibbles()
+
+  same_start(after.study(), before.study(), before.choices.size)
+  envelope_is_never_swapped(after.seed, after.choices, before.choices.size)
+  same_past(before.study(), after.study(), before.drops, before.older_trials(), before.choices.size)
 }
 
 // Neither the professor nor a keepsake has any say in a setup, a prediction, a record or a count.

@@ -50,7 +50,7 @@ pub proof fn envelope_is_never_swapped(seed: u32, choices: [Choice], played: Siz
   same_start(replay(seed, choices), replay(seed, choices[..played]), played)
 }
 
-proof fn same_start(one: Study, other: Study, count: Size) {
+pub proof fn same_start(one: Study, other: Study, count: Size) {
   require one.seed == other.seed and count <= one.trials.size and count <= other.trials.size
   require every i in 0..count { one.trials[i].choice == other.trials[i].choice }
   claim one.trials[..count] == other.trials[..count]

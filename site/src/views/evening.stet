@@ -42,7 +42,11 @@ pub view Evening() {
 }
 
 view NightScene() {
-  live evidence = if play.is_raisin_held { ". Professor Vetch holds the raisin in an evidence bag" } else { "" }
+  live evidence = if play.is_raisin_held {
+    ". Professor Vetch holds the raisin in an evidence bag"
+  } else {
+    ""
+  }
 
   <svg
     class="drawing"
