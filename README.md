@@ -1,6 +1,6 @@
 # The Rat Studies Back
 
-You are a laboratory rat. Ines has one week to predict you, or there's no thesis. In each of 28 trials she seals a prediction, and you ring the bell, press the lever, take a nap or visit her. Her notebook, her experiments and her nightly call home follow whichever of her five theories is winning. You can teach her a false law about the lamp and live on Gruyère, or rescue her thesis, or be so unpredictable that she finds you out. But Professor Vetch doubts a rat that's too predictable, and his inquiries can sink her. The week ends with her paper, and there are eight to collect.
+You are a laboratory rat. Ines has one week to predict you, or there's no thesis. In each of 28 trials she seals a prediction, and you ring the bell, press the lever, take a nap or visit her. Her notebook, her experiments and her nightly call home follow whichever of her five theories is winning. You can teach her a false law about the lamp and live on Gruyère, or rescue her thesis, or be so unpredictable that she finds you out. But Professor Vetch doubts a rat that's too predictable, and his inquiries can sink her, and cost you the raisin. The week ends with her paper, and there are eight to collect.
 
 Click a choice or press 1 to 4, press 5 to drop a keepsake, and press Enter to move on. The hints show which theories expect each choice and what it would do to his doubt, so turn them off to work out the envelope yourself. The week and your papers are saved in your browser, and outlast its crash.
 
@@ -17,6 +17,7 @@ It's written in Stet, whose pages are experimental. It has been tried only in Ch
 - **The last of two tabs may win.** If both move within a few milliseconds, each shows its own result, and then both settle on one.
 - **Players may edit their own saves,** and so take back a choice or a drop.
 - **A version from before the professor knows nothing of drops.** A move that's made in it, after a rollback or in a tab that was left open, forgets that week's drops. It shows the collection as it last had it, and can't harm the new one.
+- **A version from before he took raisins gives them back.** After a move in it, all of that week's trials so far count as played under its rules, so the nibbles can rise. The new rule starts again with the next trial.
 
 ## The rules that it keeps
 
@@ -30,6 +31,8 @@ These hold for every seed and every week of choices. The files are in site/src/r
 - **In every trial, the favorite and its rival expect different things.** Such a test can always be built, and the seed only picks the setup (theories.stet, student.stet).
 - **The paper's counts match your choices exactly.** That covers how often each thing was chosen, predicted and correctly predicted, and how often she was right in all. No trial is left out or counted twice (paper.stet, game.stet).
 - **Spirits, treats, schemes, doubt, inquiries and endings follow the numbers in the sections below.** The claims have their own copies of those numbers, so a slip in a table is refused. A visit never lowers her spirits, though an inquiry after it can (mood.stet, treats.stet, doubt.stet, diary.stet, days.stet, paper.stet).
+- **No raisin is eaten or offered in the four trials after an inquiry,** and in every other trial it's worth its nibble. Trials that were played in an earlier version keep their raisin (evidence.stet, diary.stet, treats.stet).
+- **A choice gets just the meal that was worked out for its hint,** and the count of nibbles goes up by just that. No later choice or drop changes an earlier meal (situation.stet, diary.stet).
 - **She's never famous after an inquiry,** and she's retracted exactly when she has 16 or more right and two or more inquiries. A retraction is never her theory's paper (paper.stet, game.stet).
 - **Neither the professor nor a keepsake changes a setup, a prediction, a record or the paper's counts.** The same seed and choices give the same envelopes, whatever is dropped. Nor does a drop change any trial that's already in the diary (situation.stet, diary.stet).
 - **A keepsake is dropped only after it's won, and only once.** A drop counts just when the saved game is the one that your tab showed, the envelope is sealed, he has some doubt and the nest isn't empty. It takes the oldest keepsake, and no move but a new week takes it back (game.stet, nest.stet).
@@ -44,16 +47,17 @@ Four claims in site/src/app.stet cover every handler: none chooses or moves on e
 
 No claim says what a view draws, so these are only tested:
 
-- **That the page shows those values, and keeps the envelope shut until you choose.** One test plays whole weeks under two seeds, and compares each trial with a tally that it keeps from the screen alone, his doubt and its hints included. Others read back the nest, the appendix, the charts, the paper's other numbers and the endings at their limits.
-- **That play.stet gives the rules the right games, and saves nothing else.** The tests cover reloads, two tabs, a tab that's behind at each stage or by a drop, a damaged save, and a week from before the professor.
+- **That the page shows those values, and keeps the envelope shut until you choose.** One test plays whole weeks under two seeds, and compares each trial with a tally that it keeps from the screen alone, including his doubt, the hints, what each result says that you ate and how long he has the raisin. Others read back the nest, the appendix, the charts, the paper's other numbers and the endings at their limits.
+- **That the page says and draws who has the raisin.** The tests read back the inquiry's scene, the bag, the words by day and by night, and the appendix's marks.
+- **That play.stet gives the rules the right games, and saves nothing else.** The tests cover reloads, two tabs, a tab that's behind at each stage or by a drop, a damaged save, and weeks from before the professor and from before he took raisins.
 - **That each paper reaches your collection, and that what's saved is kept.** The tests cover full storage and an earlier version's saves, and test/crash.mjs kills a real browser during a week and after it.
 - **That each day's scheme can be won, and each theory still published,** which is tried on generated seeds.
-- **That a day stays won as the week goes on.** Generated weeks of choices and drops are compared with a running tally of the nest, his doubt and her spirits.
+- **That a day stays won as the week goes on.** Generated weeks of choices and drops are compared with a running tally of the nest, the nibbles, his doubt and her spirits.
 - **That her thesis panel and her calls promise nothing that inquiries have ruled out.** The panel's words are tried for every score. Of her calls, one episode looked forward to fame, and a test sees that it's replaced.
 - **That each move leaves what comes next in view,** which is tried in three sizes of window.
 - **The calls, the keys and the words.** The tests read a sample of the dialogue and the endings, and not every line. They play a trial with the sound on, but nobody has listened to it.
 
-A save is checked as it's loaded. If its stage doesn't fit its choices, or it drops a keepsake twice or before a trial that hasn't come, it's refused and you get a new week. Nothing checks that an edited save won what it dropped.
+A save is checked as it's loaded. If its stage or its count of newer choices doesn't fit its choices, or it drops a keepsake twice or before a trial that hasn't come, it's refused and you get a new week. Nothing checks that an edited save won what it dropped.
 
 The claims about tabs take it that one saves at a time. A browser has no lock on its storage, so if two save within a few milliseconds, one move may be lost.
 
@@ -64,7 +68,7 @@ The claims about tabs take it that one saves at a time. A browser has no lock on
 - The Lamp Law gives each color a different choice. She keeps the pair that she has until another fits more of the trials.
 - The seed only picks among the setups that tell her two best theories apart.
 - Her spirits run from 0 to 10, and start at 5. A correct prediction or a visit adds 1, and anything else takes off 2.
-- When she's right, you get her favorite theory's treat: three helpings if her spirits were 0 or 1, two at 2 or 3, none at 10, and otherwise one. A helping is 1 nibble under Stomach, 2 under Habit, 3 under Boredom or Friendship, and 5 under the Lamp Law. The raisin is one more nibble.
+- When she's right, you get her favorite theory's treat: three helpings if her spirits were 0 or 1, two at 2 or 3, none at 10, and otherwise one. A helping is 1 nibble under Stomach, 2 under Habit, 3 under Boredom or Friendship, and 5 under the Lamp Law. The raisin is one more nibble, unless the professor has it.
 - With 16 right she passes, and with 22 she's famous, unless there were inquiries. With 3 or fewer she finds you out. If more than half of the trials left her spirits at 3 or less, her future is a wearier one. Eight visits get you adopted.
 - Each day's scheme wins a keepsake for your nest. From Monday on, they ask for 2 correct predictions, a change of favorite, 3 correct, 2 visits, 15 nibbles, 2 choices that her rival theory expects, and 4 correct. Earlier choices can put one out of reach.
 - All of a browser's tabs play the same week, and a choice can't be taken back. If a tab has fallen behind, its next move only brings it up to date. So does a yes to starting over, if another tab has played on since the question was asked.
@@ -79,7 +83,7 @@ The claims about tabs take it that one saves at a time. A browser has no lock on
 - With fewer than 16 right, inquiries don't change her verdict. With 16 or more, one lets her pass but never be famous, and two or more get the paper retracted. That's the eighth paper, and it doesn't collect her theory's.
 - Her thesis panel and her calls never promise an ending that the inquiries have ruled out. Her panel may promise fame or a pass that a later inquiry takes away, and her daydreams at the box and in the notebook's margin may outlive one.
 - Neither he nor a keepsake ever changes a setup, a prediction, a theory's record or the paper's counts of choices and predictions.
-- A week that was saved before he had a part is judged by these rules, with nothing dropped. Collected papers and the best week stay. If that week had already ended, its paper is judged and collected again, so it may add the retraction or a better best week.
+- A week that was saved before he had a part is judged by this section's rules, with nothing dropped. Collected papers and the best week stay. If that week had already ended, its paper is judged and collected again, so it may add the retraction or a better best week.
 
 ## The raisin in evidence
 
