@@ -27,26 +27,27 @@ These hold for every seed and every week of choices. The files are in site/src/r
 
 - **Every prediction is fixed before you choose, and uses only earlier trials.** Her plan is a function of those trials and of a seed that's drawn as the week begins (study.stet). At every stage of a trial, the page is handed the plan that was sealed, whatever you choose then or later (situation.stet).
 - **She favors the theory with the best record,** and seals what it expects. Her rival is the best of the others. She never switches for a tie, and any other tie goes to the higher theory (student.stet). A record has one point for each choice that its theory expected beforehand (trials.stet).
-- **Each theory means what its name says.** Stomach expects the raisin, Habit your last choice, Boredom the one that you've left longest, and Friendship a visit if she hums and otherwise a nap. No pair of different choices fits more trials than her Lamp Law, and she keeps it on a tie (theories.stet, student.stet).
+- **Each theory means what its name says.** Stomach expects the raisin (or its empty dish), Habit your last choice, Boredom the one that you've left longest, and Friendship a visit if she hums and otherwise a nap. No pair of different choices fits more trials than her Lamp Law, and she keeps it on a tie (theories.stet, student.stet).
 - **In every trial, the favorite and its rival expect different things.** Such a test can always be built, and the seed only picks the setup (theories.stet, student.stet).
 - **The paper's counts match your choices exactly.** That covers how often each thing was chosen, predicted and correctly predicted, and how often she was right in all. No trial is left out or counted twice (paper.stet, game.stet).
 - **Spirits, treats, schemes, doubt, inquiries and endings follow the numbers in the sections below.** The claims have their own copies of those numbers, so a slip in a table is refused. A visit never lowers her spirits, though an inquiry after it can (mood.stet, treats.stet, doubt.stet, diary.stet, days.stet, paper.stet).
-- **No raisin is eaten or offered in the four trials after an inquiry,** and in every other trial it's worth its nibble. Trials that were played in an earlier version keep their raisin (evidence.stet, diary.stet, treats.stet).
-- **A choice gets just the meal that was worked out for its hint,** and the count of nibbles goes up by just that. No later choice or drop changes an earlier meal (situation.stet, diary.stet).
+- **No raisin is eaten or offered in the four trials after an inquiry,** and in every other trial it's worth its nibble. The exception is a trial that was played before the game had this rule, which keeps its raisin. Telling which trials those are is only tested (evidence.stet, diary.stet, treats.stet).
+- **A choice gets exactly the meal that its hint offered,** and the count of nibbles goes up by that much. No later choice or drop changes an earlier meal (situation.stet, diary.stet).
 - **She's never famous after an inquiry,** and she's retracted exactly when she has 16 or more right and two or more inquiries. A retraction is never her theory's paper (paper.stet, game.stet).
 - **Neither the professor nor a keepsake changes a setup, a prediction, a record or the paper's counts.** The same seed and choices give the same envelopes, whatever is dropped. Nor does a drop change any trial that's already in the diary (situation.stet, diary.stet).
-- **A keepsake is dropped only after it's won, and only once.** A drop counts just when the saved game is the one that your tab showed, the envelope is sealed, he has some doubt and the nest isn't empty. It takes the oldest keepsake, and no move but a new week takes it back (game.stet, nest.stet).
-- **A choice answers the trial that you saw, or none.** It counts just when the saved game is the one that your tab showed and the envelope is still sealed. Moving on is dropped in a tab that's behind, and never changes a choice. A new week replaces only the game that you saw, and one that's started without asking never replaces a week that's under way (game.stet).
-- **The week runs in order.** Each day has four trials, and the last of them always leads to her call (game.stet).
-- **Adding a paper to your collection never loses or repeats one,** and your best week never goes down (shelf.stet).
+- **A keepsake is dropped only after it's won, and only once.** A drop counts exactly when your tab is up to date, the envelope is sealed, he has some doubt and the nest isn't empty. It takes the oldest keepsake, and no move but a new week takes it back (game.stet, nest.stet).
+- **A choice answers the trial that you saw, or none.** It counts exactly when your tab is up to date and the envelope is still sealed. Moving on is ignored in a tab that's behind, and never changes a choice. A new week replaces only the game that you saw, and one that's started without asking never replaces a week that's under way (game.stet).
+- **The week runs in order.** Each day has four trials, and the step after the last of them is her call. That a press takes only one step, and so can't skip the call, is only tested (game.stet).
+- **Adding a paper to your collection never loses or repeats one,** and your best week never goes down (shelf.stet). That the best week is what you really ate isn't proved, and an earlier version of the page can inflate it (REVIEWS.md).
 - **Working out a game's trials, diary and paper never panics** (situation.stet, game.stet).
 
-Four claims in site/src/app.stet cover every handler: none chooses or moves on except through that comparison of games, and none uses the rule that abandons a week without your yes. They rely on Stet's experimental model of a page.
+Four claims in site/src/app.stet cover every button and key. None chooses or moves on without the check for a tab that's behind, and none uses the rule for abandoning a week until you've said yes. They rely on Stet's experimental model of a page.
 
 ### Where the proofs stop
 
-No claim says what a view draws, so these are only tested:
+No claim says what the page draws or saves. These are only tested:
 
+- **That the ending and the drops go by the week that you saw.** The rules above for fame, retraction and keepsakes are proved of the diary that they're given. No claim says that it's the diary that the page showed, with the same inquiries and the same days won (`Game.diary`).
 - **That the page shows those values, and keeps the envelope shut until you choose.** One test plays whole weeks under two seeds, and compares each trial with a tally that it keeps from the screen alone, including his doubt, the hints, what each result says that you ate and how long he has the raisin. Others read back the nest, the appendix, the charts, the paper's other numbers and the endings at their limits.
 - **That the page says and draws who has the raisin.** The tests read back the inquiry's scene, the bag, the words by day and by night, and the appendix's marks.
 - **That play.stet gives the rules the right games, and saves nothing else.** The tests cover reloads, two tabs, a tab that's behind at each stage or by a drop, a damaged save, and weeks from before the professor and from before he took raisins.
