@@ -37,3 +37,42 @@ Each of these slips was planted in a scratch copy of rules/game.stet. `stet prov
 - `Game.diary` ignores the drops, so the paper counts inquiries that never happened.
 - `Game.move_on_from` moves on twice, so her call is skipped.
 - `Game.older_trials` is always 0, so an upgraded week loses raisins that it ate.
+
+## 2027-01-08, a second review, at 1e39dd4
+
+One new bug was found, in two forms. It needs full storage for one move, and then a second tab. The code hasn't changed since the review above, so that bug is still open too.
+
+### Bug: after one refused save and a second tab, papers and trials are lost though there's room
+
+To fill storage, put a long text in another localStorage key at the game's address. To make room, remove it.
+
+**Input, for papers.** Nap until Sunday night. Fill storage but for 20 characters, and press "Read her paper". The page says "Your changes couldn't be saved on this device". Make room. Open the game in a second tab, press nothing, and close it. In the first tab, play a week in which she's never right, and then one of bell, nap, lever and visit in turn. Press "Study her again", reload, and nap through one more week to see the collection.
+
+**Right answer.** Two papers, and the best of those weeks. README.md says, "The next move that finds room saves the week and any new paper", and every later move had room. Without the second tab, the new paper is saved.
+
+**What it did.** Before the reload it showed "2 of 8 papers published" and "Your best week: 93 nibbles". After it, they were 1 of 8 and 59, and "On Being Studied by a Rat" was gone. The weeks themselves were saved all along.
+
+**Input, for the week.** Nap twice. Fill storage, nap in trial 3, and make room. Open a second tab, which is at trial 3, ring the bell there, and close it. In the first tab, move on, nap until trial 21 is sealed, and reload.
+
+**Right answer.** The first tab joins the saved week, and its later moves are saved. README.md says that all tabs play the same week, and that a tab that's behind is brought up to date by its next move.
+
+**What it did.** The first tab played on in a week of its own, and saved none of it. The reload went from trial 21 back to the bell in trial 3. Without the second tab, it opens at trial 21.
+
+Each form happened five times out of five. The first notice stays up until it's dismissed. If it's dismissed when room is made, nothing warns of either loss.
+
+### For the owner to decide
+
+- **Should a dismissed notice come back while saves still fail?** It doesn't, even with one tab. With storage left full, three more trials went unsaved with no warning.
+- **Should Enter move on after the help is closed?** The focus returns to "How to play", so Enter opens the help again, though the help says "Enter moves on". After Cancel, it likewise asks again about a new week. That's usual for a button, and nothing is lost.
+
+### What else was tried
+
+All of it was on the released site, in Chromium, and showed no other bug.
+
+- The ticket's six cases under 12 seeds, including 0 and the largest.
+- Killing the browser when localStorage on disk still had an earlier week's paper, or nothing, and coming back in one, two or three tabs at once. With the earlier paper, it was then killed again. Nothing was lost.
+- Storage that's blocked, site data cleared under an open tab, plain HTTP, the Back button, a tab frozen through the end of a week, and a first visit in three tabs at once.
+- Double taps by touch on each choice and each move onward, for a whole week, at two speeds on four phone and tablet screens. Each counted once.
+- Held keys, Space, modifiers, the number pad, a French keyboard (which needs Shift), keys behind the help, and a week with the sound on.
+- Three weeks in each of 11 windows from 320 to 2560 pixels wide, checking for overflow and that what comes next is in view. A 320-pixel window with a scroll bar scrolls sideways by 6 pixels, and a phone of that width doesn't.
+- Dark mode, and forced colors. In a dark forced theme the gauges and the notebook's marks vanish, and the figures are dim, but the game can be played from its words.
