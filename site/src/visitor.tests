@@ -1,9 +1,10 @@
 // Helpers for the page tests.
 import json
-import test_tabs { BrowserTab, open_tab }
+import test_tabs { BrowserTab, css, open_tab }
 import ./rules/box { Choice }
 import ./rules/game { Game, Stage }
 import ./rules/rats { raisin_game, study_of }
+import ./views/choices { label }
 
 pub const seed = 1
 
@@ -39,6 +40,27 @@ pub fn open_saved(saved: Str) -> BrowserTab {
 pub fn open_older(choices: [Choice], stage: Stage = :choosing) -> BrowserTab {
   names = choices.map(choice => "\"{choice.name}\"").join(",")
   open_saved("\{\"seed\":{seed},\"choices\":[{names}],\"stage\":\"{stage.name}\",\"drops\":[]}")
+}
+
+pub fn move_on(tab: BrowserTab) {
+  while tab.count(css(".onward")) > 0 { tab.click(css(".onward")) }
+}
+
+// These two play on to the next sealed envelope, or to the paper.
+pub fn nap(tab: BrowserTab, times: Int) {
+  for _ in 0..times {
+    tab.click("Take a nap")
+    move_on(tab)
+  }
+}
+
+pub fn thwart_her_all_week(tab: BrowserTab) {
+  for _ in 0..28 {
+    favorite = tab.texts(css(".contest .theory-tag"))[0]
+    expects_bell = tab.texts(css("#hint-bell .theory-tag")).has(favorite)
+    tab.click(label(if expects_bell { :lever } else { :bell }))
+    move_on(tab)
+  }
 }
 
 // The choices of a rat that follows the raisin all week.
