@@ -1,5 +1,13 @@
-import test_tabs { BrowserTab, css, open_tab }
-import ./visitor { move_on, nap, open_game, saved_game, thwart_her_all_week }
+import json
+import test_tabs { BrowserTab, css, open_blank_tab, open_tab }
+import ./rules/box { Choice }
+import ./rules/diary { nibbles_in }
+import ./rules/game { Game }
+import ./rules/paper { Finding }
+import ./rules/rats { mostly_low, scripted_week, spite }
+import ./story/article
+import ./views/choices { label }
+import ./visitor { move_on, nap, open_game, saved_game, seed, thwart_her_all_week }
 
 with test_tabs
 
@@ -50,4 +58,153 @@ test "a tab whose paper was refused still saves its later ones once another tab 
   expect first.is_visible("2 of 8 papers published")
   expect first.texts(css(".found"))
     == ["On Being Studied by a Rat", "Retracted: A Rat Too Good to Be True"]
+}
+
+fn scripted_choices(script: Str) -> List<Choice> {
+  scripted_week(seed, script).trials.map(trial => trial.choice)
+}
+
+// All that has happened in a browser, as one tab knows it or as it's saved.
+data History { games: List<Game>, papers: List<Finding> = [], best: Int = 0 }
+
+fn History.game(self) -> Game { @games[@games.size - 1] }
+
+fn History.collect_from(edit self, other: History) {
+  @papers += other.papers
+  @best = max(@best, other.best)
+}
+
+// Makes the only kind of move that the stage has, in the tab and in the history.
+fn History.move(edit self, tab: BrowserTab, choice: Choice) {
+  var game = @game()
+  match game.stage {
+    :choosing => {
+      tab.click(label(choice))
+      game.choose(choice)
+    }
+    :revealed | :evening => {
+      tab.click(css(".onward"))
+      game.move_on()
+    }
+    :published => {
+      tab.click("Study her again")
+
+      // The page draws its own seed. This one only tells two tabs' weeks apart.
+      game = Game(u32(seed + 1 + tab.number))
+    }
+  }
+
+  if game.stage == :published {
+    @papers.push(game.paper().finding())
+    @best = max(@best, nibbles_in(game.diary()))
+  }
+
+  @games.push(game)
+}
+
+type Moves = Int where 1 <= it <= 4
+
+type Step =
+  | play(moves: Moves, is_obliging: Bool)
+  | play_without_room(moves: Moves, is_obliging: Bool)
+  | open_another_tab
+  | play_in_another_tab(moves: Moves, is_obliging: Bool)
+  | reload_without_room
+
+// The week begins at its last trial, which decides whether she passes. So two tabs can disagree
+// about a choice, a paper, the best week and the next week, in a few moves.
+test "in any mix of tabs and full storage, what's saved is what the rules say" (steps: [Step; 4]) {
+  set_time_limit(300s)
+  begun = scripted_choices(mostly_low[..27])
+  plan = scripted_week(seed, mostly_low[..27]).sealed
+  tab = open_game(begun)
+  var shown = History { games: [json.decode<Game>(saved_game(begun))] }
+  var saved = shown
+  for step in steps[..] + [Step.play(1, true)] {
+    tab.set_storage_full(step is :play_without_room(_, _) | :reload_without_room)
+    match step {
+      :play(moves, is_obliging) | :play_without_room(moves, is_obliging) => {
+        for _ in 0..moves {
+          shown.move(tab, if is_obliging { plan.prediction } else { spite(plan) })
+          if step is :play(_, _) { saved = shown }
+        }
+      }
+      :open_another_tab => open_tab("/").close()
+      :play_in_another_tab(moves, is_obliging) => {
+        other = open_tab("/")
+        for _ in 0..moves {
+          saved.move(other, if is_obliging { plan.prediction } else { spite(plan) })
+          shown.collect_from(saved)
+          if shown.games[..min(shown.games.size, saved.games.size)] != saved.games {
+            shown.games = saved.games
+            saved.collect_from(shown)
+          }
+        }
+
+        other.close()
+      }
+      :reload_without_room => {
+        tab.reload()
+        shown = saved
+      }
+    }
+
+    week = json.decode<Game>(tab.stored(:unsent, "week") else "")
+    expect (week.choices, week.stage) == (saved.game().choices, saved.game().stage)
+  }
+
+  // A week in which he eats nothing shows the collection, and adds only its own paper.
+  later = open_game(scripted_choices("-".repeat(28)), stage: :published)
+  expect Set.of(later.texts(css(".found")))
+    == Set.of((saved.papers + [:rat_studies_back]).map(paper => "{article.title(paper)}"))
+  expect later.is_visible("Your best week: {saved.best} nibbles")
+}
+
+test "a frozen tab's next move joins a saved week that disagrees, and keeps its own otherwise" {
+  (elsewhere, expected) = each(
+    (saved_game([:nap, :nap, :bell]), saved_game([:nap, :nap, :bell])),
+    (saved_game([:nap; 5]), saved_game([:nap; 5])),
+    (saved_game([], week_seed: 2), saved_game([], week_seed: 2)),
+    (
+      saved_game([:nap; 3], stage: :revealed),
+      saved_game([:nap, :nap, :nap, :lever], stage: :revealed),
+    ),
+  )
+  tab = open_game([:nap, :nap])
+  tab.set_storage_full(true)
+  nap(tab, 1)
+  tab.set_storage_full(false)
+  tab.store(:unsent, "week", elsewhere, is_heard: false)
+  tab.click("Press the lever")
+  expect tab.stored(:unsent, "week") == expected
+  expect tab.texts(css("main h2")) == open_tab("/").texts(css("main h2"))
+}
+
+test "a week that there was never room for outlasts a tab that's only opened, but not its move" {
+  first = open_blank_tab()
+  first.set_storage_full(true)
+  first.visit("/")
+  nap(first, 2)
+  first.set_storage_full(false)
+
+  second = open_tab("/")
+  has_moved = each(false, true)
+  if has_moved { nap(second, 1) }
+  second.close()
+
+  nap(first, 1)
+  first.reload()
+  expect first.is_visible("Trial {if has_moved { 3 } else { 4 }} of 28. Her prediction is sealed.")
+}
+
+test "a tab that goes while there's room saves its paper and its week first" {
+  tab = open_game([:nap; 28], stage: :evening)
+  tab.set_storage_full(true)
+  tab.click("Read her paper")
+  tab.click("Study her again")
+  trial = tab.texts(css("main"))
+  tab.set_storage_full(false)
+  tab.reload()
+  expect tab.texts(css("main")) == trial
+  expect open_game(scripted_choices(mostly_low), stage: :published).count(css(".found")) == 2
 }
