@@ -4,6 +4,7 @@ import storage
 import ./play
 import ./rules/diary { nibbles_in }
 import ./rules/shelf { Shelf }
+import ./saving
 
 // This is saved and carried over as the week is, in play.stet. A version from before the retracted
 // paper can't read a shelf that has it, and would save over that shelf from a tab that was left
@@ -11,6 +12,7 @@ import ./rules/shelf { Shelf }
 live first_shelf = storage.slot("shelf", Shelf {})
 live carried_over = storage.slot("shelf", @first_shelf.value, area: :unsent)
 live saved = storage.slot("papers", @carried_over.value, area: :unsent)
+live kept = saving.kept("papers", @saved, (unsaved, saved, _) => saved.merged(unsaved))
 
 pub live findings = @saved.value.findings
 pub live most_nibbles = @saved.value.most_nibbles
@@ -20,12 +22,9 @@ task shelve {
 
   if play.current.stage == :published {
     (finding, nibbles) = (play.current.paper().finding(), nibbles_in(play.entries))
-    @saved.change(it => it.add(finding, nibbles))
-  } else if @saved.has_failed {
-    // Storage was full, so each move tries again.
-    unsaved = @saved.value
-    @saved.change(it => {
-      for finding in unsaved.findings { it.add(finding, unsaved.most_nibbles) }
-    })
+    @kept.change(it => it.add(finding, nibbles))
+  } else {
+    // Another tab's move shows that there's room, and may have replaced an unsaved paper's week.
+    @kept.try_again()
   }
 }

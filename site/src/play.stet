@@ -7,6 +7,7 @@ import ./rules/game { Game }
 import ./rules/mood { mood_at }
 import ./rules/nest { nest_of }
 import ./rules/situation { situation_in }
+import ./saving
 import ./sounds
 
 var first_game = Game(draw_seed())
@@ -14,6 +15,7 @@ var first_game = Game(draw_seed())
 // Only :unsent outlasts a browser's crash. Earlier versions saved in :local, which is still read.
 live carried_over = storage.slot("week", @first_game)
 live saved = storage.slot("week", @carried_over.value, area: :unsent)
+live kept = saving.kept("week", @saved, Game.settle)
 
 pub live current = @saved.value
 pub live on_show = situation_in(@current)
@@ -32,7 +34,7 @@ pub live is_raisin_held = @raisin_held_through is not none
 
 // Without this, a reload before the first choice would seal a different envelope.
 task save_first_game {
-  if @saved.found is none { @saved.set(@current) }
+  if @saved.found is none { @kept.change(_ => {}) }
 }
 
 fn draw_seed() -> u32 { u32.wrap(Random.below(1 << 32)) }
@@ -40,19 +42,19 @@ fn draw_seed() -> u32 { u32.wrap(Random.below(1 << 32)) }
 // If another tab has begun a week that this one hasn't heard of, this one joins it instead.
 pub fn start_next_week() {
   (seen, drawn) = (@current, draw_seed())
-  @saved.change(it => it.renew_from(seen, drawn))
+  @kept.change(it => it.renew_from(seen, drawn))
 }
 
 // `seen` is the game that the player was asked about, which may have moved on before they answered.
 pub fn abandon_week(seen: Game) {
   drawn = draw_seed()
-  @saved.change(it => it.abandon_from(seen, drawn))
+  @kept.change(it => it.abandon_from(seen, drawn))
 }
 
 // If another tab has just moved on, a move here is dropped, since it answers a different trial.
 pub fn choose(choice: Choice) {
   seen = @current
-  has_counted = @saved.change(it => it.choose_from(seen, choice))
+  has_counted = @kept.change(it => it.choose_from(seen, choice))
   if has_counted and preferences.has_sound and @outcome is some(entry) {
     sounds.play_trial(entry.trial)
   }
@@ -60,10 +62,10 @@ pub fn choose(choice: Choice) {
 
 pub fn drop_keepsake() {
   seen = @current
-  @saved.change(it => it.drop_from(seen))
+  @kept.change(it => it.drop_from(seen))
 }
 
 pub fn move_on() {
   seen = @current
-  @saved.change(it => it.move_on_from(seen))
+  @kept.change(it => it.move_on_from(seen))
 }

@@ -113,14 +113,13 @@ type Step =
 
 // The week begins at its last trial, which decides whether she passes. So two tabs can disagree
 // about a choice, a paper, the best week and the next week, in a few moves.
-test "in any mix of tabs and full storage, what's saved is what the rules say" (steps: [Step; 4]) {
-  set_time_limit(300s)
+fn follow_history(steps: [Step]) {
   begun = scripted_choices(mostly_low[..27])
   plan = scripted_week(seed, mostly_low[..27]).sealed
   tab = open_game(begun)
   var shown = History { games: [json.decode<Game>(saved_game(begun))] }
   var saved = shown
-  for step in steps[..] + [Step.play(1, true)] {
+  for step in steps + [Step.play(1, true)] {
     tab.set_storage_full(step is :play_without_room(_, _) | :reload_without_room)
     match step {
       :play(moves, is_obliging) | :play_without_room(moves, is_obliging) => {
@@ -158,6 +157,18 @@ test "in any mix of tabs and full storage, what's saved is what the rules say" (
   expect Set.of(later.texts(css(".found")))
     == Set.of((saved.papers + [:rat_studies_back]).map(paper => "{article.title(paper)}"))
   expect later.is_visible("Your best week: {saved.best} nibbles")
+}
+
+test "in any mix of tabs and full storage, what's saved is what the rules say" (steps: [Step; 4]) {
+  set_time_limit(120s)
+  follow_history(steps)
+}
+
+test "an unsaved paper is kept when another tab's choice replaces the week that earned it" {
+  set_time_limit(120s)
+  follow_history([
+    :play_without_room(3, false), :play_in_another_tab(1, true), :reload_without_room,
+  ])
 }
 
 test "a frozen tab's next move joins a saved week that disagrees, and keeps its own otherwise" {

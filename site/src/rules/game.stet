@@ -133,6 +133,25 @@ pub fn Game.abandon_from(edit self, seen: Game, seed: u32) {
   if self == seen { self = Game(seed) }
 }
 
+// The game that a tab goes on with, if there was no room to save `self`. `earlier` has what was
+// saved before that, or none if nothing was, and each game that the tab has shown since.
+pub fn Game.settle(self, saved: Game, earlier: [Game?]) -> Game {
+  claim result == self or result == saved
+
+  // No saved trial is replaced unless this tab has shown it too.
+  claim if result != saved { saved.choices.is_empty() or earlier.has(saved) }
+
+  // No unsaved move is lost unless the saved week disagrees with it or has gone further.
+  claim if earlier.has(saved) { result == self }
+
+  // Once a week has been saved, starting another is a move like any other.
+  claim if not earlier.has(saved) and not earlier.has(none) { result == saved }
+
+  // A tab that finds no week saves one as it opens, which isn't a move.
+  is_only_opened = earlier.has(none) and saved.choices.is_empty() and not @choices.is_empty()
+  if earlier.has(saved) or is_only_opened { self } else { saved }
+}
+
 pub fn Game.is_under_way(self) -> Bool { @stage != :published and not @choices.is_empty() }
 
 // The trial that's on show, whether or not it has been played.

@@ -19,3 +19,16 @@ pub fn Shelf.add(edit self, finding: Finding, nibbles: Int) {
   if not @findings.has(finding) { @findings.push(finding) }
   @most_nibbles = max(@most_nibbles, nibbles)
 }
+
+pub fn Shelf.merged(self, other: Shelf) -> Shelf {
+  claim every finding: Finding {
+    result.findings.has(finding) == (@findings.has(finding) or other.findings.has(finding))
+  }
+
+  claim result.most_nibbles == max(@most_nibbles, other.most_nibbles)
+
+  Shelf {
+    findings: @findings + other.findings.filter(finding => not @findings.has(finding)),
+    most_nibbles: max(@most_nibbles, other.most_nibbles),
+  }
+}
