@@ -219,3 +219,22 @@ test "a tab that goes while there's room saves its paper and its week first" {
   expect tab.texts(css("main")) == trial
   expect open_game(scripted_choices(mostly_low), stage: :published).count(css(".found")) == 2
 }
+
+test "a dismissed warning comes back with the next unsaved move, and goes once that's saved" {
+  tab = open_game([:nap, :nap])
+  tab.set_storage_full(true)
+  tab.click("Take a nap")
+  tab.click("Dismiss")
+  expect not warns(tab)
+
+  tab.click("Next trial")
+  tab.click("Take a nap")
+  expect warns(tab)
+
+  tab.set_storage_full(false)
+  tab.click("End the day")
+  expect not warns(tab)
+  tab.reload()
+  expect tab.has_text(css(".bench h2"), "Monday night.")
+  expect tab.stored(:unsent, "week") == saved_game([:nap; 4], stage: :evening)
+}
