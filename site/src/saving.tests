@@ -113,7 +113,7 @@ type Step =
 
 // The week begins at its last trial, which decides whether she passes. So two tabs can disagree
 // about a choice, a paper, the best week and the next week, in a few moves.
-fn follow_history(steps: [Step]) {
+fn follow_history(steps: [Step], dismisses: Bool = false) {
   begun = scripted_choices(mostly_low[..27])
   plan = scripted_week(seed, mostly_low[..27]).sealed
   tab = open_game(begun)
@@ -126,6 +126,8 @@ fn follow_history(steps: [Step]) {
         for _ in 0..moves {
           shown.move(tab, if is_obliging { plan.prediction } else { spite(plan) })
           if step is :play(_, _) { saved = shown }
+          expect warns(tab) == (step is :play_without_room(_, _))
+          if dismisses and warns(tab) { tab.click("Dismiss") }
         }
       }
       :open_another_tab => open_tab("/").close()
@@ -150,6 +152,7 @@ fn follow_history(steps: [Step]) {
 
     week = json.decode<Game>(tab.stored(:unsent, "week") else "")
     expect (week.choices, week.stage) == (saved.game().choices, saved.game().stage)
+    if shown.games == saved.games { expect not warns(tab) }
   }
 
   // A week in which he eats nothing shows the collection, and adds only its own paper.
@@ -159,9 +162,12 @@ fn follow_history(steps: [Step]) {
   expect later.is_visible("Your best week: {saved.best} nibbles")
 }
 
-test "in any mix of tabs and full storage, what's saved is what the rules say" (steps: [Step; 4]) {
+test "in any mix of tabs and full storage, saves and warnings follow the rules" (
+  steps: [Step; 4],
+  dismisses: Bool,
+) {
   set_time_limit(120s)
-  follow_history(steps)
+  follow_history(steps, dismisses: dismisses)
 }
 
 test "an unsaved paper is kept when another tab's choice replaces the week that earned it" {
@@ -237,4 +243,31 @@ test "a dismissed warning comes back with the next unsaved move, and goes once t
   tab.reload()
   expect tab.has_text(css(".bench h2"), "Monday night.")
   expect tab.stored(:unsent, "week") == saved_game([:nap; 4], stage: :evening)
+}
+
+test "whatever was dismissed, each kind of change warns until the next one with room saves both" {
+  set_time_limit(120s)
+  tab = open_game([:nap; 5], stage: :revealed)
+  tab.set_storage_full(true)
+  tab.click("Next trial")
+  tab.click("Dismiss")
+  for control in each(
+    ["Ring the bell"][..],
+    ["Drop a paper clip"][..],
+    ["New week", "Start over"][..],
+    ["Hints"][..],
+    ["Sound"][..],
+  ) {
+    tab.click(control)
+  }
+
+  expect warns(tab)
+  tab.set_storage_full(false)
+  tab.click(each("Hints", css(".onward, .choice:enabled:first-child")))
+  expect not warns(tab)
+
+  shown = tab.screen()
+  tab.set_storage_full(true)
+  tab.reload()
+  expect tab.screen() == shown
 }
