@@ -73,7 +73,7 @@ The claims about tabs take it that one saves at a time. A browser has no lock on
 - With 16 right she passes, and with 22 she's famous, unless there were inquiries. With 3 or fewer she finds you out. If more than half of the trials left her spirits at 3 or less, her future is a wearier one. Eight visits get you adopted.
 - Each day's scheme wins a keepsake for your nest. From Monday on, they ask for 2 correct predictions, a change of favorite, 3 correct, 2 visits, 15 nibbles, 2 choices that her rival theory expects, and 4 correct. Earlier choices can put one out of reach.
 - All of a browser's tabs play the same week, and a choice can't be taken back. If a tab has fallen behind, its next move only brings it up to date. So does a yes to starting over, if another tab has played on since the question was asked.
-- If storage is full, the page says so and plays on. The next move that finds room saves the week and any new paper, and so does closing or reloading the tab once there's room.
+- If storage is full, the page warns and plays on. Each move that can't be saved brings the warning back if you've dismissed it, and it goes once everything is saved. The next move that finds room saves the week, any new paper and the settings, and so does closing or reloading the tab once there's room.
 - If another tab has meanwhile saved a move that this one didn't make, the saved week wins, and this tab joins it by its next move. Otherwise its unsaved moves are kept. Opening a tab isn't a move, even if that saves the browser's first week. The collection keeps both tabs' papers, and the better best week.
 - What was saved before the page used Stet's `:unsent` area is carried over, and left where it was. So going back to such a version shows the game as that version last had it.
 
@@ -109,4 +109,4 @@ The claims about tabs take it that one saves at a time. A browser has no lock on
 | collection.stet | The saved papers |
 | saving.stet | What happens when there's no room for a save |
 
-The page uses Stet's look, icons, dialogs, shortcuts and data tables. It leaves out tabs, since the notebook has to stay beside the box; toasts, since a result should stay until you move on; and tooltips, since the hints have to be compared side by side, and on a phone.
+The page uses Stet's look, icons, dialogs, shortcuts and data tables, and a toast for the warning. It leaves out tabs, since the notebook has to stay beside the box, and tooltips, since the hints have to be compared side by side, and on a phone.

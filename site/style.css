@@ -46,6 +46,9 @@ h2, h3 { font-family: var(--serif); font-weight: 700; letter-spacing: 0; }
   color: var(--theory); background: color-mix(in srgb, var(--theory) 11%, #fff);
 }
 
+/* The only toast is the warning in saving.stet, which has its own button to dismiss it. */
+.toast-dismiss { display: none; }
+
 @keyframes arrive { from { opacity: 0; translate: 0 8px; } }
 
 @media (min-width: 1600px) and (min-height: 900px) {

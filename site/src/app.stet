@@ -1,5 +1,6 @@
 // A game in which the player is a laboratory rat, and a student tries to predict it.
 import widgets/dialog
+import widgets/toasts
 import ./keys
 import ./play
 import ./rules/game { Game }
@@ -44,6 +45,7 @@ view Page() {
       if play.current.stage == :published { <Ending/> } else { <Laboratory/> }
     </main>
     <dialog.ConfirmDialog/>
+    <toasts.ToastList role="alert"/>
   </div>
 }
 

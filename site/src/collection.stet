@@ -11,7 +11,7 @@ import ./saving
 // open. So its key is only read.
 live first_shelf = storage.slot("shelf", Shelf {})
 live carried_over = storage.slot("shelf", @first_shelf.value, area: :unsent)
-live saved = storage.slot("papers", @carried_over.value, area: :unsent)
+live saved = storage.slot("papers", @carried_over.value, area: :unsent, shows_notice: false)
 live kept = saving.kept("papers", @saved, (unsaved, saved, _) => saved.merged(unsaved))
 
 pub live findings = @saved.value.findings

@@ -14,7 +14,7 @@ var first_game = Game(draw_seed())
 
 // Only :unsent outlasts a browser's crash. Earlier versions saved in :local, which is still read.
 live carried_over = storage.slot("week", @first_game)
-live saved = storage.slot("week", @carried_over.value, area: :unsent)
+live saved = storage.slot("week", @carried_over.value, area: :unsent, shows_notice: false)
 live kept = saving.kept("week", @saved, Game.settle)
 
 pub live current = @saved.value
@@ -34,7 +34,9 @@ pub live is_raisin_held = @raisin_held_through is not none
 
 // Without this, a reload before the first choice would seal a different envelope.
 task save_first_game {
-  if @saved.found is none { @kept.change(_ => {}) }
+  if @saved.found is none {
+    @kept.change(_ => {})
+  }
 }
 
 fn draw_seed() -> u32 { u32.wrap(Random.below(1 << 32)) }

@@ -1,9 +1,28 @@
 // What the page does when storage has no room for a save.
 import json { Json }
 import storage
+import widgets/toasts
 
 // How many changes this tab has made to anything that's kept.
 var changes = 0
+var unsaved_keys = Set<Text>()
+
+// Stet's own notice stays away once it's dismissed, so the slots turn it off.
+task warn {
+  run while not @unsaved_keys.is_empty()
+
+  loop {
+    // Of the toasts, only one with a button goes when its task stops.
+    _ = await toasts.show_with_button(
+      "Your changes couldn't be saved on this device.",
+      "Dismiss",
+      kind: :error,
+      duration: 0s,
+    )
+    dismissed_after = @changes
+    await until @changes > dismissed_after
+  }
+}
 
 // A slot whose save was refused keeps its value, but stops following the other tabs, and once one
 // of them has saved, its `change` never saves again. So each slot is changed through one of these.
@@ -19,6 +38,12 @@ pub helper kept<T: Json + Copy + Owned + Equal>(
   var earlier: List<T?> = []
 
   live other_tabs = storage.watch(key, on.outside_change: give_way())
+
+  task report {
+    restart on slot.has_failed
+
+    if slot.has_failed { @unsaved_keys.add(key) } else { @unsaved_keys.swap_remove(key) }
+  }
 
   // Each later change tries again, and so does closing the tab.
   task keep_trying {

@@ -1,5 +1,5 @@
 import json
-import test_tabs { BrowserTab, css, open_blank_tab, open_tab }
+import test_tabs { BrowserTab, css, open_blank_tab, open_tab, role, wait }
 import ./rules/box { Choice }
 import ./rules/diary { nibbles_in }
 import ./rules/game { Game }
@@ -12,7 +12,7 @@ import ./visitor { move_on, nap, open_game, saved_game, seed, thwart_her_all_wee
 with test_tabs
 
 fn warns(tab: BrowserTab) -> Bool {
-  tab.has_text(css("body"), "Your changes couldn't be saved on this device.")
+  tab.count(role(:alert), showing: "Your changes couldn't be saved on this device.") == 1
 }
 
 test "a tab with an unsaved nap joins the week in which another rang the bell, and saves again" {
@@ -270,4 +270,18 @@ test "whatever was dismissed, each kind of change warns until the next one with 
   tab.set_storage_full(true)
   tab.reload()
   expect tab.screen() == shown
+}
+
+test "on a phone, the game plays on under the warning" {
+  set_time_limit(120s)
+  tab = open_game([:nap; 27])
+  tab.resize(360, 740)
+  tab.set_storage_full(true)
+  for move in ["Visit Ines", "End the day", "Read her paper", "Study her again"] {
+    tab.click(move)
+    wait(1s)
+    expect warns(tab) and not tab.overflows_horizontally(css("html"))
+  }
+
+  expect tab.is_visible("Trial 1 of 28. Her prediction is sealed.")
 }

@@ -149,7 +149,7 @@ pub fn Game.settle(self, saved: Game, earlier: [Game?]) -> Game {
 
   // A tab that finds no week saves one as it opens, which isn't a move.
   is_only_opened = earlier.has(none) and saved.choices.is_empty() and not @choices.is_empty()
-  if earlier.has(saved) or is_only_opened { self } else { saved }
+  if earlier.has(copy saved) or is_only_opened { self } else { saved }
 }
 
 pub fn Game.is_under_way(self) -> Bool { @stage != :published and not @choices.is_empty() }
