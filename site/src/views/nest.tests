@@ -1,7 +1,7 @@
 import json
 import test_tabs { BrowserTab, css, open_tab, wait }
 import ../rules/rats { raisin_game, road_to_fame }
-import ../visitor { open_script, raisin_chase, seed }
+import ../visitor { open_game, open_script, raisin_chase, seed }
 import ./choices { label }
 
 with test_tabs
@@ -44,6 +44,25 @@ test "keepsakes go oldest first, one for each press, and the hints follow" {
   tab.click("Drop the professor’s button")
   expect doubt_and_nest(tab)[0] == "1 of 8"
   expect tab.is_visible("Vetch stoops to look at a paper clip and the professor’s button.")
+}
+
+test "a double click drops one keepsake, and a click a second later drops the next" {
+  tab = open_game([:nap; 15])
+  expect doubt_and_nest(tab) == ["6 of 8", "a paper clip", "the professor’s button"]
+  tab.double_click(css(".drop"))
+  expect doubt_and_nest(tab) == ["3 of 8", "the professor’s button"]
+  wait(1s)
+  tab.click(css(".drop"))
+  expect doubt_and_nest(tab) == ["0 of 8"]
+}
+
+test "each press of 5 drops a keepsake however quick it is, as does Enter on the button" {
+  tab = open_game([:nap; 15])
+  key = each("5", "enter")
+  if key == "enter" { tab.focus(css(".drop")) }
+  tab.press(key)
+  tab.press(key)
+  expect doubt_and_nest(tab) == ["0 of 8"]
 }
 
 test "in a tab that's behind, a drop only catches up" {
