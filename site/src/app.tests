@@ -1,7 +1,9 @@
+import json
 import test_tabs { BrowserTab, css, open_tab, wait }
 import ./rules/box { Choice }
+import ./rules/game { Stage }
 import ./views/choices { label }
-import ./visitor { open_game, raisin_chase, two_days }
+import ./visitor { open_game, open_saved, raisin_chase, saved_game, two_days }
 
 with test_tabs
 
@@ -278,4 +280,53 @@ test "all week, the page agrees with a tally that's kept from the screen" {
   expect tab.texts(css(".legend b")) == audit.records.map(record => "{record}")
   tab.click("Appendix: every trial")
   expect tab.texts(css("details tbody tr > :nth-child(2)")) == audit.slips
+}
+
+fn saved_moves(tab: BrowserTab) -> (List<Choice>, Stage, Int) {
+  week = json.decode<Game>(tab.stored(:unsent, "week") else "")
+  (week.choices, week.stage, week.drops.size)
+}
+
+test "at any stage, a double click or tap on any of the game's buttons makes just one move" {
+  set_time_limit(180s)
+  (played, stage) = each(
+    (15, Stage.choosing),
+    (15, Stage.revealed),
+    (16, Stage.revealed),
+    (12, Stage.evening),
+    (28, Stage.evening),
+    (28, Stage.published),
+  )
+  is_phone = each(false, true)
+  week = saved_game(List.filled(played, Choice.nap), stage: stage)
+  tab = open_saved(week)
+  if is_phone { tab.resize(360, 740) } else { tab.resize(1366, 768) }
+  for name in tab.texts(css("main button:enabled")) {
+    button = css("main button", text: name)
+    var outcomes = List<(List<Choice>, Stage, Int)>()
+    for is_double in [false, true] {
+      tab.store(:unsent, "week", week)
+      wait(1s)
+      if not is_double {
+        tab.click(button)
+      } else if is_phone {
+        box = tab.bounding_box(button)
+        tab.tap(button)
+        wait(150ms)
+        tab.finger_down(
+          css("html"),
+          box.x + box.width / 2.0,
+          box.y + box.height / 2.0 - tab.bounding_box(css("html")).y,
+        )
+        tab.finger_up()
+      } else {
+        tab.double_click(button)
+      }
+
+      outcomes.push(saved_moves(tab))
+    }
+
+    expect (name, outcomes[1]) == (name, outcomes[0])
+    tab.store(:unsent, "week", week)
+  }
 }
