@@ -81,7 +81,7 @@ The claims about tabs take it that one saves at a time. A browser has no lock on
 
 - His doubt starts each week at 0. A correct prediction adds 1, or 2 if its treat comes to 5 nibbles or more without the raisin. A wrong one takes off 2, down to 0.
 - A trial that brings his doubt to 8 or more is scored and fed as usual, and then he holds an inquiry. His doubt returns to 0, and her spirits fall to 3 if they're higher, even after a visit. She mentions it in that night's call.
-- While an envelope is sealed and his doubt is above 0, you can drop the oldest keepsake in your nest, and then another. Each takes 3 off his doubt, down to 0. It's gone from the nest, but its day still shows as won. A drop is saved as a choice is, and can't be taken back.
+- While an envelope is sealed and his doubt is above 0, you can drop the oldest keepsake in your nest, and then another. Each takes 3 off his doubt, down to 0. It's gone from the nest, but its day still shows as won. A drop is saved as a choice is, and can't be taken back. A double click or tap drops one, as do any clicks that come under half a second apart. Each press of a key drops one.
 - With fewer than 16 right, inquiries don't change her verdict. With 16 or more, one lets her pass but never be famous, and two or more get the paper retracted. That's the eighth paper, and it doesn't collect her theory's.
 - Her thesis panel and her calls never promise an ending that the inquiries have ruled out. Her panel may promise fame or a pass that a later inquiry takes away, and her daydreams at the box and in the notebook's margin may outlive one.
 - Neither he nor a keepsake ever changes a setup, a prediction, a theory's record or the paper's counts of choices and predictions.

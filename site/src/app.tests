@@ -310,6 +310,7 @@ test "at any stage, a double click or tap on any of the game's buttons makes jus
       if not is_double {
         tab.click(button)
       } else if is_phone {
+        tab.hover(button)  // This scrolls to it.
         box = tab.bounding_box(button)
         tab.tap(button)
         wait(150ms)
