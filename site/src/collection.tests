@@ -1,5 +1,5 @@
-import test_tabs { BrowserTab, css }
-import ./visitor { open_game, raisin_chase, thwart_her_all_week }
+import test_tabs { BrowserTab, TabStorageArea, css }
+import ./visitor { open_game, open_upgraded, raisin_chase, saved_game, thwart_her_all_week }
 
 with test_tabs
 
@@ -21,16 +21,33 @@ test "an earlier version that only sees the finished week adds no raisins to the
 
 test "a paper and a best week from before the upgrade both stay" {
   set_time_limit(120s)
-  tab = open_game([])
-
-  // This leaves only what the earlier version had saved.
-  for key in tab.stored_keys(:unsent) {
-    if key != "week" { tab.store(:unsent, key, none, is_heard: false) }
-  }
-
-  tab.store(:unsent, "papers", raisins_given_back, is_heard: false)
-  tab.reload()
+  tab = open_upgraded([("papers", raisins_given_back)])
   thwart_her_all_week(tab)
   expect tab.is_visible("2 of 8 papers published")
   expect best_week(tab) == "Your best week: 54 nibbles"
+}
+
+test "after the upgrade, nothing that an earlier version saves changes the best week" {
+  set_time_limit(120s)
+  (area, key) = each((TabStorageArea.unsent, "papers"), (:unsent, "shelf"), (:local, "shelf"))
+  (at_upgrade, expected) = each((0, 42), (50, 50))
+  var earlier: List<(Text, Text)> = [("week", saved_game(raisin_chase(), stage: :evening))]
+  if at_upgrade > 0 { earlier.push(("shelf", "\{\"most_nibbles\":{at_upgrade}}")) }
+  tab = open_upgraded(earlier)
+
+  moment = each(0..3)
+  for i in 0..3 {
+    if i == moment { tab.store(area, key, `{"findings":[],"most_nibbles":99}`) }
+    if i == 1 { tab.click("Read her paper") } else { tab.reload() }
+    if i >= 1 {
+      expect best_week(tab) == "Your best week: {expected} nibbles"
+    }
+  }
+}
+
+test "a paper that the previous version collects after the upgrade joins the collection" {
+  tab = open_game(raisin_chase(), stage: :evening)
+  tab.store(:unsent, "papers", `{"findings":["nothing"],"most_nibbles":30}`)
+  tab.click("Read her paper")
+  expect tab.is_visible("2 of 8 papers published")
 }

@@ -36,6 +36,15 @@ pub fn open_saved(saved: Str) -> BrowserTab {
   tab
 }
 
+// Opens the page for the first time, in a browser where earlier versions saved these in :unsent.
+pub fn open_upgraded(saved: [(Text, Text)]) -> BrowserTab {
+  tab = open_tab("/")
+  for key in tab.stored_keys(:unsent) { tab.store(:unsent, key, none, is_heard: false) }
+  for (key, text) in saved { tab.store(:unsent, key, text, is_heard: false) }
+  tab.reload()
+  tab
+}
+
 // A week under `seed`, as it was saved before he took raisins.
 pub fn open_older(choices: [Choice], stage: Stage = :choosing) -> BrowserTab {
   names = choices.map(choice => "\"{choice.name}\"").join(",")
