@@ -18,6 +18,7 @@ It's written in Stet, whose pages are experimental. It has been tried only in Ch
 - **Players may edit their own saves,** and so take back a choice or a drop.
 - **A version from before the professor knows nothing of drops.** A move that's made in it, after a rollback or in a tab that was left open, forgets that week's drops. It shows the collection as it last had it, and can't harm the new one.
 - **A version from before he took raisins gives them back.** After a move in it, all of that week's trials so far count as played under its rules, so the nibbles can rise. The new rule starts again with the next trial.
+- **An earlier version's best week counts only until this one first opens.** It's copied then, or as soon as there's room, and stays even if that version had inflated it. A better week that's played in an earlier version afterward counts only if this one shows its ending. Its paper is collected either way, unless that version is from before the professor. The earlier version may go on showing a best week of its own.
 
 ## The rules that it keeps
 
@@ -38,7 +39,7 @@ These hold for every seed and every week of choices. The files are in site/src/r
 - **A keepsake is dropped only after it's won, and only once.** A drop counts exactly when your tab is up to date, the envelope is sealed, he has some doubt and the nest isn't empty. It takes the oldest keepsake, and no move but a new week takes it back (game.stet, nest.stet).
 - **A choice answers the trial that you saw, or none.** It counts exactly when your tab is up to date and the envelope is still sealed. Moving on is ignored in a tab that's behind, and never changes a choice. A new week replaces only the game that you saw, and one that's started without asking never replaces a week that's under way (game.stet).
 - **The week runs in order.** Each day has four trials, and the step after the last of them is her call. That a press takes only one step, and so can't skip the call, is only tested (game.stet).
-- **Adding a paper to your collection never loses or repeats one,** and your best week never goes down (shelf.stet). That the best week is what you really ate isn't proved, and an earlier version of the page can inflate it (REVIEWS.md).
+- **Adding a paper to your collection never loses or repeats one,** and merging two tabs' collections keeps just the papers of both (shelf.stet).
 - **Working out a game's trials, diary and paper never panics** (situation.stet, game.stet).
 
 Four claims in site/src/app.stet cover every button and key. None chooses or moves on without the check for a tab that's behind, and none uses the rule for abandoning a week until you've said yes. They rely on Stet's experimental model of a page.
@@ -52,6 +53,7 @@ No claim says what the page draws or saves. These are only tested:
 - **That the page says and draws who has the raisin.** The tests read back the inquiry's scene, the bag, the words by day and by night, and the appendix's marks.
 - **That play.stet gives the rules the right games, and saves nothing else.** The tests cover reloads, two tabs, a tab that's behind at each stage or by a drop, a damaged save, and weeks from before the professor and from before he took raisins.
 - **That each paper reaches your collection, and that what's saved is kept.** The tests cover full storage and an earlier version's saves, and test/crash.mjs kills a real browser during a week and after it.
+- **That your best week is the best that you really ate.** The tests write what an earlier version would, under each of its keys, before the week ends and after it.
 - **That each day's scheme can be won, and each theory still published,** which is tried on generated seeds.
 - **That a day stays won as the week goes on.** Generated weeks of choices and drops are compared with a running tally of the nest, the nibbles, his doubt and her spirits.
 - **That her thesis panel and her calls promise nothing that inquiries have ruled out.** The panel's words are tried for every score. Of her calls, one episode looked forward to fame, and a test sees that it's replaced.
@@ -106,7 +108,7 @@ The claims about tabs take it that one saves at a time. A browser has no lock on
 | art/ | The SVG drawings |
 | views/ | The panels, each with its styles and page tests |
 | play.stet | The saved week, and the values that the views read |
-| collection.stet | The saved papers |
+| collection.stet | The saved papers and best week |
 | saving.stet | What happens when there's no room for a save |
 
 The page uses Stet's look, icons, dialogs, shortcuts and data tables, and a toast for the warning. It leaves out tabs, since the notebook has to stay beside the box, and tooltips, since the hints have to be compared side by side, and on a phone.

@@ -2,7 +2,9 @@ import test_tabs { BrowserTab, TabStorageArea, css, open_blank_tab, open_tab }
 import ./rules/game { Stage }
 import ./rules/rats { scripted_week }
 import ./views/choices { label }
-import ./visitor { open_game, open_older, open_saved, raisin_chase, saved_game, seed }
+import ./visitor {
+  open_game, open_older, open_saved, open_upgraded, raisin_chase, saved_game, seed,
+}
 
 with test_tabs
 
@@ -176,7 +178,7 @@ test "all that the page saves is in the area that outlasts a crash" {
     expect (control, kept_elsewhere(tab)) == (control, before)
   }
 
-  expect tab.stored_keys(:unsent).sorted() == ["hints", "papers", "sound", "week"]
+  expect tab.stored_keys(:unsent).sorted() == ["best_week", "hints", "papers", "sound", "week"]
 }
 
 fn kept_elsewhere(tab: BrowserTab) -> List<Text?> {
@@ -220,16 +222,11 @@ test "a week from before the professor opens at the same envelope, and is judged
 }
 
 test "a week that ended before the professor is judged again, and its old paper is kept" {
-  tab = open_tab("/")
   naps = List.filled(28, `"nap"`).join(",")
-  tab.store(
-    :unsent,
-    "week",
-    `{"seed":1,"choices":[` + naps + `],"stage":"published"}`,
-    is_heard: false,
-  )
-  tab.store(:unsent, "shelf", `{"findings":[{"law":"habit"}],"most_nibbles":99}`, is_heard: false)
-  tab.reload()
+  tab = open_upgraded([
+    ("week", `{"seed":1,"choices":[` + naps + `],"stage":"published"}`),
+    ("shelf", `{"findings":[{"law":"habit"}],"most_nibbles":99}`),
+  ])
   expect tab.texts(css(".found"))
     == ["Same Again: Inertia in a Small Commuter", "Retracted: A Rat Too Good to Be True"]
   expect tab.is_visible("Your best week: 99 nibbles")

@@ -66,6 +66,7 @@ test "a paper that another tab collected isn't lost" {
   tab = open_game([:nap; 28], stage: :evening)
   other = json.encode(Shelf { findings: [:rat_studies_back], most_nibbles: 99 })
   tab.store(:unsent, "papers", other, is_heard: false)
+  tab.store(:unsent, "best_week", "99", is_heard: false)
   tab.click("Read her paper")
   expect tab.texts(css(".found"))
     == ["On Being Studied by a Rat", "Retracted: A Rat Too Good to Be True"]
