@@ -4,6 +4,7 @@ import ./rules/rats { scripted_week }
 import ./views/choices { label }
 import ./visitor {
   open_game, open_older, open_saved, open_upgraded, raisin_chase, saved_game, seed,
+  thwart_her_all_week,
 }
 
 with test_tabs
@@ -37,6 +38,22 @@ test "a damaged save gives a new week" {
   expect tab.is_visible("Trial 1 of 28. Her prediction is sealed.")
   tab.click("Take a nap")
   expect tab.count(css(".slip")) == 1
+}
+
+test "the week that replaces a damaged save stays through reloads, and so does the collection" {
+  set_time_limit(120s)
+  tab = open_game([:nap; 28], stage: :published)
+  tab.store(:unsent, "week", "null")
+  tab.reload()
+  trial = tab.texts(css(".report > *"))
+  expect trial[0] == "Trial 1 of 28. Her prediction is sealed."
+  for _ in 0..5 {
+    tab.reload()
+    expect tab.texts(css(".report > *")) == trial
+  }
+
+  thwart_her_all_week(tab)
+  expect tab.is_visible("2 of 8 papers published")
 }
 
 test "starting over asks first" {
