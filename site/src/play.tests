@@ -1,3 +1,4 @@
+import json
 import test_tabs { BrowserTab, TabStorageArea, css, open_blank_tab, open_tab }
 import ./rules/game { Stage }
 import ./rules/rats { scripted_week }
@@ -54,6 +55,31 @@ test "the week that replaces a damaged save stays through reloads, and so does t
 
   thwart_her_all_week(tab)
   expect tab.is_visible("2 of 8 papers published")
+}
+
+test "however the saved week went, the envelope that's shown next is saved once there's room" {
+  set_time_limit(120s)
+  tab = open_game([:nap])
+  (left, is_reloaded): (Text?, Bool) = each(
+    (none, false),
+    (none, true),
+    (some(""), true),
+    (some("null"), true),
+    (some(`{"seed":1,"choices":[],"stage":"published"}`), true),
+  )
+  tab.store(:local, "week", each(none, some("null"), some(saved_game([], week_seed: 2))))
+  is_full = each(false, true)
+  tab.set_storage_full(is_full)
+  tab.store(:unsent, "week", left)
+  if is_reloaded { tab.reload() }
+  shown = tab.texts(css("main"))
+  expect tab.is_visible("Trial 1 of 28. Her prediction is sealed.")
+  expect tab.count(css(".toast")) == if is_full { 1 } else { 0 }
+
+  tab.set_storage_full(false)
+  tab.reload()
+  expect tab.texts(css("main")) == shown
+  expect json.try_decode<Game>(tab.stored(:unsent, "week") else "") is not none
 }
 
 test "starting over asks first" {
