@@ -60,7 +60,7 @@ No claim says what the page draws or saves. These are only tested:
 - **That each move leaves what comes next in view,** which is tried in three sizes of window.
 - **The calls, the keys and the words.** The tests read a sample of the dialogue and the endings, and not every line. They play a trial with the sound on, but nobody has listened to it.
 
-A save is checked as it's loaded. If its stage or its count of newer choices doesn't fit its choices, or it drops a keepsake twice or before a trial that hasn't come, it's refused and you get a new week. Nothing checks that an edited save won what it dropped.
+A save is checked as it's loaded. If its stage or its count of newer choices doesn't fit its choices, or it drops a keepsake twice or before a trial that hasn't come, it's refused and you get a new week, which is saved at once. If a version from before `:unsent` left a week under way, that comes back instead. Nothing checks that an edited save won what it dropped.
 
 The claims about tabs take it that one saves at a time. A browser has no lock on its storage, so if two save within a few milliseconds, one move may be lost.
 

@@ -34,7 +34,12 @@ pub live is_raisin_held = @raisin_held_through is not none
 
 // Without this, a reload before the first choice would seal a different envelope.
 task save_first_game {
-  if @saved.found is none {
+  run while @saved.found is none
+
+  // A slot saves over text that it can't read only if its value changes.
+  if @saved.is_unreadable {
+    start_next_week()
+  } else {
     @kept.change(_ => {})
   }
 }
