@@ -48,6 +48,7 @@ h2, h3 { font-family: var(--serif); font-weight: 700; letter-spacing: 0; }
 
 /* The only toast is the warning in saving.stet, which has its own button to dismiss it. */
 .toast-dismiss { display: none; }
+.page:has(.toast) { padding-bottom: 6rem; }
 
 @keyframes arrive { from { opacity: 0; translate: 0 8px; } }
 

@@ -277,11 +277,17 @@ test "on a phone, the game plays on under the warning" {
   tab = open_game([:nap; 27])
   tab.resize(360, 740)
   tab.set_storage_full(true)
-  for move in ["Visit Ines", "End the day", "Read her paper", "Study her again"] {
+  for move in ["Visit Ines", "End the day", "Read her paper"] {
     tab.click(move)
     wait(1s)
     expect warns(tab) and not tab.overflows_horizontally(css("html"))
   }
 
+  // The last button on the page can be scrolled clear of it.
+  tab.scroll_by(css(".journal h2"), 0.0, 10_000.0)
+  wait(1s)
+  (button, warning) = (tab.bounding_box("Study her again"), tab.bounding_box(css(".toast")))
+  expect button.y + button.height < warning.y
+  tab.click("Study her again")
   expect tab.is_visible("Trial 1 of 28. Her prediction is sealed.")
 }
