@@ -18,7 +18,8 @@ It's written in Stet, whose pages are experimental. It has been tried only in Ch
 - **Players may edit their own saves,** and so take back a choice or a drop.
 - **A version from before the professor knows nothing of drops.** A move that's made in it, after a rollback or in a tab that was left open, forgets that week's drops. It shows the collection as it last had it, and can't harm the new one.
 - **A version from before he took raisins gives them back.** After a move in it, all of that week's trials so far count as played under its rules, so the nibbles can rise. The new rule starts again with the next trial.
-- **An earlier version's best week counts only until this one first opens.** It's copied then, or as soon as there's room, and stays even if that version had inflated it. A better week that's played in an earlier version afterward counts only if this one shows its ending. Its paper is collected either way, unless that version is from before the professor. The earlier version may go on showing a best week of its own.
+- **After a rollback, a tab of this version that was left open may stop saving.** Once the earlier version has made a move, Stet refuses this one's saves until it's reloaded. The warning says that they aren't saved.
+- **An earlier version's best week counts only until this one first opens.** It's copied within two seconds, or as soon as there's room, and stays even if that version had inflated it. A better week that's played in an earlier version afterward counts only if this one shows its ending. Its paper is collected either way, unless that version is from before the professor. The earlier version may go on showing a best week of its own.
 
 ## The rules that it keeps
 

@@ -27,6 +27,9 @@ pub live most_nibbles = @best.value else @saved.value.most_nibbles
 task carry_over_best {
   run while @best.value is none
 
+  // What a crash took from the shelf comes back a moment after the page opens.
+  opened_on = play.current
+  await race(() => await sleep(2s), () => await until play.current != opened_on)
   raise_best(0)
 }
 

@@ -1,4 +1,4 @@
-import test_tabs { BrowserTab, TabStorageArea, css }
+import test_tabs { BrowserTab, TabStorageArea, css, wait }
 import ./visitor { open_game, open_upgraded, raisin_chase, saved_game, thwart_her_all_week }
 
 with test_tabs
@@ -34,6 +34,7 @@ test "after the upgrade, nothing that an earlier version saves changes the best 
   var earlier: List<(Text, Text)> = [("week", saved_game(raisin_chase(), stage: :evening))]
   if at_upgrade > 0 { earlier.push(("shelf", "\{\"most_nibbles\":{at_upgrade}}")) }
   tab = open_upgraded(earlier)
+  wait(2s)
 
   moment = each(0..3)
   for i in 0..3 {
@@ -43,6 +44,14 @@ test "after the upgrade, nothing that an earlier version saves changes the best 
       expect best_week(tab) == "Your best week: {expected} nibbles"
     }
   }
+}
+
+test "a best week that comes back from a crash, just after the upgrade, is kept" {
+  tab = open_upgraded([("week", saved_game(raisin_chase(), stage: :evening))])
+  wait(500ms)
+  tab.store(:unsent, "papers", `{"findings":["nothing"],"most_nibbles":60}`)
+  tab.click("Read her paper")
+  expect best_week(tab) == "Your best week: 60 nibbles"
 }
 
 test "a paper that the previous version collects after the upgrade joins the collection" {
