@@ -1,9 +1,9 @@
 // Helpers for the page tests.
 import json
-import test_tabs { BrowserTab, css, open_tab }
+import test_tabs { BrowserTab, css, open_tab, role }
 import ./rules/box { Choice }
 import ./rules/game { Game, Stage }
-import ./rules/rats { raisin_game, study_of }
+import ./rules/rats { raisin_game, scripted_week, study_of }
 import ./views/choices { label }
 
 pub const seed = 1
@@ -70,6 +70,15 @@ pub fn thwart_her_all_week(tab: BrowserTab) {
     tab.click(label(if expects_bell { :lever } else { :bell }))
     move_on(tab)
   }
+}
+
+pub fn warns(tab: BrowserTab) -> Bool {
+  tab.count(role(:alert), showing: "Your changes couldn't be saved on this device.") == 1
+}
+
+// The script is one for `scripted_week`.
+pub fn scripted_choices(script: Str) -> List<Choice> {
+  scripted_week(seed, script).trials.map(trial => trial.choice)
 }
 
 // The choices of a rat that follows the raisin all week.
