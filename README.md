@@ -39,6 +39,7 @@ These hold for every seed and every week of choices. The files are in site/src/r
 - **Neither the professor nor a keepsake changes a setup, a prediction, a record or the paper's counts.** The same seed and choices give the same envelopes, whatever is dropped. Nor does a drop change any trial that's already in the diary (situation.stet, diary.stet).
 - **A keepsake is dropped only after it's won, and only once.** A drop counts exactly when your tab is up to date, the envelope is sealed, he has some doubt and the nest isn't empty. It takes the oldest keepsake, and no move but a new week takes it back (game.stet, nest.stet).
 - **A choice answers the trial that you saw, or none.** It counts exactly when your tab is up to date and the envelope is still sealed. Moving on is ignored in a tab that's behind, and never changes a choice. A new week replaces only the game that you saw, and one that's started without asking never replaces a week that's under way (game.stet).
+- **Unsaved moves never replace a trial that only another tab has played,** and they're kept if the saved week is one that your tab has shown (game.stet). Keeping track of what it has shown, and reading what's saved, are only tested.
 - **The week runs in order.** Each day has four trials, and the step after the last of them is her call. That a press takes only one step, and so can't skip the call, is only tested (game.stet).
 - **Adding a paper to your collection never loses or repeats one,** and merging two tabs' collections keeps just the papers of both (shelf.stet).
 - **Working out a game's trials, diary and paper never panics** (situation.stet, game.stet).
@@ -52,8 +53,10 @@ No claim says what the page draws or saves. These are only tested:
 - **That the ending and the drops go by the week that you saw.** The rules above for fame, retraction and keepsakes are proved of the diary that they're given. No claim says that it's the diary that the page showed, with the same inquiries and the same days won (`Game.diary`).
 - **That the page shows those values, and keeps the envelope shut until you choose.** One test plays whole weeks under two seeds, and compares each trial with a tally that it keeps from the screen alone, including his doubt, the hints, what each result says that you ate and how long he has the raisin. Others read back the nest, the appendix, the charts, the paper's other numbers and the endings at their limits.
 - **That the page says and draws who has the raisin.** The tests read back the inquiry's scene, the bag, the words by day and by night, and the appendix's marks.
-- **That play.stet gives the rules the right games, and saves nothing else.** The tests cover reloads, two tabs, a tab that's behind at each stage or by a drop, a damaged save, and weeks from before the professor and from before he took raisins.
-- **That each paper reaches your collection, and that what's saved is kept.** The tests cover full storage and an earlier version's saves, and test/crash.mjs kills a real browser during a week and after it.
+- **That play.stet gives the rules the right games, and saves nothing else.** The tests cover reloads, two tabs, a tab that's behind at each stage or by a drop, a save that's damaged or removed, and weeks from before the professor and from before he took raisins.
+- **That each paper reaches your collection, and that what's saved is kept.** The tests cover an earlier version's saves, and test/crash.mjs kills a real browser during a week and after it.
+- **That a move is saved if there's room, and warned of if there isn't.** Generated mixes of moves, full storage, second tabs and reloads are compared with a plain history. test/full_storage.mjs fills a real browser's storage.
+- **That a double click or tap makes one move,** which is tried on the game's buttons at each stage.
 - **That your best week is the best that you really ate.** The tests write what an earlier version would, under each of its keys, before the week ends and after it.
 - **That each day's scheme can be won, and each theory still published,** which is tried on generated seeds.
 - **That a day stays won as the week goes on.** Generated weeks of choices and drops are compared with a running tally of the nest, the nibbles, his doubt and her spirits.
@@ -77,7 +80,7 @@ The claims about tabs take it that one saves at a time. A browser has no lock on
 - Each day's scheme wins a keepsake for your nest. From Monday on, they ask for 2 correct predictions, a change of favorite, 3 correct, 2 visits, 15 nibbles, 2 choices that her rival theory expects, and 4 correct. Earlier choices can put one out of reach.
 - All of a browser's tabs play the same week, and a choice can't be taken back. If a tab has fallen behind, its next move only brings it up to date. So does a yes to starting over, if another tab has played on since the question was asked.
 - If storage is full, the page warns and plays on. Each move that can't be saved brings the warning back if you've dismissed it, and it goes once everything is saved. The next move that finds room saves the week, any new paper and the settings, and so does closing or reloading the tab once there's room.
-- If another tab has meanwhile saved a move that this one didn't make, the saved week wins, and this tab joins it by its next move. Otherwise its unsaved moves are kept. Opening a tab isn't a move, even if that saves the browser's first week. The collection keeps both tabs' papers, and the better best week.
+- If a tab has unsaved moves, and another saves a move that it didn't make, the saved week wins, and the first joins it by its next move. Otherwise the unsaved moves are kept. If no week was saved when they were made, they also win over another tab's new week that has no choice yet. The collection keeps both tabs' papers, and the better best week.
 - What was saved before the page used Stet's `:unsent` area is carried over, and left where it was. So going back to such a version shows the game as that version last had it.
 
 ## Professor Vetch

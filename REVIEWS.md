@@ -1,5 +1,7 @@
 # Reviews
 
+The bugs below have since been fixed, as have the double click, the dismissed notice and the reload after a damaged save. README.md says what holds today.
+
 ## 2027-01-08, at 791484d
 
 One bug was found. It needs the previous version of the page as well as this one.
