@@ -16,8 +16,9 @@ It's written in Stet, whose pages are experimental. It has been tried only in Ch
 - **A scheme that's out of reach doesn't say so.** It's shown like any other.
 - **The last of two tabs may win.** If both move within a few milliseconds, each shows its own result, and then both settle on one.
 - **Players may edit their own saves,** and so take back a choice or a drop.
-- **A version from before the professor knows nothing of drops.** A move that's made in it, after a rollback or in a tab that was left open, forgets that week's drops. It shows the collection as it last had it, and can't harm the new one.
-- **A version from before he took raisins gives them back.** After a move in it, all of that week's trials so far count as played under its rules, so the nibbles can rise. The new rule starts again with the next trial.
+- **A damaged save that's too large to back up can't be replaced.** One of 3 MB is enough. The page warns, and reloads change trial 1.
+- **A version from before the professor knows nothing of drops.** A move that's made in it after a rollback forgets that week's drops. In such a tab that was left open, the move is refused. It shows the collection as it last had it, and can't harm the new one.
+- **A version from before he took raisins gives them back.** After a rollback and a move in it, all of that week's trials so far count as played under its rules, so the nibbles can rise. The new rule starts again with the next trial. In such a tab that was left open, the move is refused, and the week is unharmed.
 - **After a rollback, a tab of this version that was left open may stop saving.** Once the earlier version has made a move, Stet refuses this one's saves until it's reloaded. The warning says that they aren't saved.
 - **An earlier version's best week counts only until this one first opens.** It's copied within two seconds, or as soon as there's room, and stays even if that version had inflated it. A better week that's played in an earlier version afterward counts only if this one shows its ending. Its paper is collected either way, unless that version is from before the professor. The earlier version may go on showing a best week of its own.
 
