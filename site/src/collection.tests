@@ -1,5 +1,9 @@
-import test_tabs { BrowserTab, TabStorageArea, css, wait }
-import ./visitor { open_game, open_upgraded, raisin_chase, saved_game, thwart_her_all_week }
+import test_tabs { BrowserTab, TabStorageArea, css, open_blank_tab, wait }
+import ./views/choices { label }
+import ./visitor {
+  move_on, open_game, open_upgraded, raisin_chase, raisin_place, saved_game, thwart_her_all_week,
+  upgrade,
+}
 
 with test_tabs
 
@@ -25,6 +29,20 @@ test "a paper and a best week from before the upgrade both stay" {
   thwart_her_all_week(tab)
   expect tab.is_visible("2 of 8 papers published")
   expect best_week(tab) == "Your best week: 54 nibbles"
+}
+
+test "of two earlier versions' collections, the newer is the one that's carried over" {
+  set_time_limit(120s)
+  tab = open_blank_tab()
+  tab.store(:local, "shelf", `{"findings":[{"law":"habit"}],"most_nibbles":70}`)
+  upgrade(tab, [("shelf", `{"findings":[{"law":"habit"},{"law":"lamp"}],"most_nibbles":99}`)])
+  for _ in 0..28 {
+    tab.click(label(raisin_place(tab)))
+    move_on(tab)
+  }
+
+  expect tab.is_visible("3 of 8 papers published")
+  expect best_week(tab) == "Your best week: 99 nibbles"
 }
 
 test "after the upgrade, nothing that an earlier version saves changes the best week" {

@@ -146,6 +146,21 @@ test "whatever was dismissed, each kind of change warns until the next one with 
   expect tab.screen() == shown
 }
 
+test "a setting that was refused wins over the saved one, once a move finds room" {
+  tab = open_tab("/")
+  tab.click("Hints")
+  tab.click("Hints")
+  tab.set_storage_full(true)
+  tab.click("Hints")
+  expect warns(tab)
+
+  tab.set_storage_full(false)
+  tab.click("Take a nap")
+  expect not warns(tab) and not tab.is_checked("Hints")
+  tab.reload()
+  expect not tab.is_checked("Hints")
+}
+
 test "on a phone, the game plays on under the warning" {
   set_time_limit(120s)
   tab = open_game([:nap; 27])

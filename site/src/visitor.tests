@@ -1,6 +1,6 @@
 // Helpers for the page tests.
 import json
-import test_tabs { BrowserTab, css, open_tab, role }
+import test_tabs { BrowserTab, css, open_blank_tab, open_tab, role }
 import ./rules/box { Choice }
 import ./rules/game { Game, Stage }
 import ./rules/rats { raisin_game, scripted_week, study_of }
@@ -38,11 +38,16 @@ pub fn open_saved(saved: Str) -> BrowserTab {
 
 // Opens the page for the first time, in a browser where earlier versions saved these in :unsent.
 pub fn open_upgraded(saved: [(Text, Text)]) -> BrowserTab {
-  tab = open_tab("/")
+  tab = open_blank_tab()
+  upgrade(tab, saved)
+  tab
+}
+
+pub fn upgrade(tab: BrowserTab, saved: [(Text, Text)]) {
+  tab.visit("/")
   for key in tab.stored_keys(:unsent) { tab.store(:unsent, key, none, is_heard: false) }
   for (key, text) in saved { tab.store(:unsent, key, text, is_heard: false) }
   tab.reload()
-  tab
 }
 
 // A week under `seed`, as it was saved before he took raisins.
@@ -70,6 +75,12 @@ pub fn thwart_her_all_week(tab: BrowserTab) {
     tab.click(label(if expects_bell { :lever } else { :bell }))
     move_on(tab)
   }
+}
+
+// Where the raisin, or its empty dish, is drawn.
+pub fn raisin_place(tab: BrowserTab) -> Choice {
+  place = tab.attribute(css(".raisin"), "data-place") else ""
+  Choice.from_name(place) else panic("the raisin's dish isn't in the box")
 }
 
 pub fn warns(tab: BrowserTab) -> Bool {

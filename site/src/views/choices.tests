@@ -1,5 +1,5 @@
-import test_tabs { css }
-import ../visitor { open_game, two_days }
+import test_tabs { css, open_tab }
+import ../visitor { move_on, open_game, two_days }
 
 with test_tabs
 
@@ -16,6 +16,27 @@ test "the hints say which theories expect each choice, and what it would earn" {
   expect tab.is_visible("Nudge her knuckle.")
   tab.click("Take a nap")
   expect tab.texts(css(".meal")) == ["You get 2 helpings of banana: +6 nibbles."]
+}
+
+test "a hint says so if no theory expects its choice" {
+  tab = open_game([], week_seed: 1)
+  for choice in Choice.all {
+    expect tab.has_text(css("#hint-{choice.name}"), "No theory expects this") == (choice == :lever)
+  }
+}
+
+test "after eight visits, the kindnesses begin again" {
+  set_time_limit(120s)
+  tab = open_tab("/")
+  var offers = List<Text>()
+  for _ in 0..9 {
+    offers.push(tab.texts(css(".temptation"))[Int(Choice.visit)])
+    tab.click("Visit Ines")
+    move_on(tab)
+  }
+
+  expect offers[0] == "Sniff her fingertip."
+  expect offers[7..] == ["Climb up her sleeve.", "Sniff her fingertip."]
 }
 
 test "hints that are turned off stay off" {

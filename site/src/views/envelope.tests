@@ -1,7 +1,7 @@
 import test_tabs { BrowserTab, css }
 import ../rules/box { Choice }
 import ../rules/rats { raisin_game, study_of }
-import ../visitor { open_game, open_script, raisin_chase, seed }
+import ../visitor { open_game, open_script, raisin_chase, raisin_place, seed }
 import ./choices { label }
 
 with test_tabs
@@ -41,6 +41,14 @@ test "an inquiry is a scene in its trial's result, and takes no extra click" {
   expect tab.is_visible("Trial 10 of 28. Her prediction is sealed.")
   tab.click("Take a nap")
   expect tab.count(css(".inquiry")) == 0
+}
+
+test "by the third inquiry, they both know the routine" {
+  tab = open_game([:nap; 25], stage: :revealed, week_seed: each(0, 1, 4_294_967_295))
+  expect tab.texts(css("#doubt dd")) == ["0 of 8", "3 inquiries so far"]
+  expect tab.texts(css(".accusation"))
+    == ["“I have kept the room booked. The committee knows the way by now.”"]
+  expect tab.texts(css(".remark")) == ["Yes, Professor. I’ll bring my own chair."]
 }
 
 test "the page says how long he has the raisin, with hints on or off, overnight and after a reload" {
@@ -88,8 +96,7 @@ test "he has the raisin no longer than the week, and the next week begins with i
   tab.click("Read her paper")
   tab.click("Study her again")
   expect tab.count(css(".custody")) == 0
-  place = Choice.from_name(tab.attribute(css(".raisin"), "data-place") else "")
-  tab.click(label(place else panic("the raisin isn't in the box")))
+  tab.click(label(raisin_place(tab)))
   expect tab.texts(css("#rat .figure")) == ["2 nibbles"]
 }
 

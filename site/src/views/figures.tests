@@ -40,6 +40,17 @@ test "the appendix lists the trials" {
   expect cells[18..24] == ["4", "Nap", "Visit", "", "Bell, blue, humming", "Boredom v. Stomach"]
 }
 
+test "the appendix sorts its trials by number, down and then up again" {
+  tab = open_game([:nap; 28], stage: :published)
+  tab.click("Appendix: every trial")
+  numbers = css("details tbody tr > :first-child")
+  tab.click("Trial")
+  tab.click("Trial")
+  expect tab.texts(numbers) == List.filled_by(28, i => "{28 - i}")
+  tab.click("Trial")
+  expect tab.texts(numbers) == List.filled_by(28, i => "{i + 1}")
+}
+
 test "the paper counts the inquiries, and its appendix shows each inquiry and each drop" {
   tab = open_script("+".repeat(15) + "55" + "+".repeat(7) + "-".repeat(6))
   expect tab.has_text(css(".results"), "Professor Vetch held 2 inquiries.")

@@ -1,8 +1,9 @@
 import json
 import test_tabs { BrowserTab, css }
+import ../rules/box { Choice }
 import ../rules/rats { road_to_fame, wary_game }
 import ../rules/theories { Theory }
-import ../visitor { open_game, open_saved, open_script, seed, two_days }
+import ../visitor { move_on, open_game, open_saved, open_script, seed, two_days }
 import ./choices { label }
 
 with test_tabs
@@ -100,4 +101,18 @@ test "the paper says why a theory's record isn't the number of correct predictio
       + "but an envelope held only the guess of whichever was the favorite at the time.",
   ]
   expect open_script(road_to_fame).count(css(".reconciliation")) == 0
+}
+
+test "the paper ends on a favorite that took the lead in the last trial" {
+  bored = List.filled_by(14, i => [Choice.bell, :visit, :nap, :lever][i % 4])
+  tab = open_game(List.filled(13, Choice.nap) + [:lever] + bored[..13], week_seed: 1)
+  expect tab.texts(css("#hint-visit .theory-tag")).has("Boredom")
+  tab.click(label(bored[13]))
+  expect tab.texts(css(".conversion")) == ["She has a new favorite: Boredom"]
+
+  move_on(tab)
+  expect tab.texts(css(".results")) == [
+    "The favorite at the end was Boredom, with 14 right, against 13 for Habit. "
+      + "The experimenter changed her mind 2 times. Professor Vetch held 1 inquiry.",
+  ]
 }

@@ -1,7 +1,7 @@
 import json
 import test_tabs { BrowserTab, css, open_tab, wait }
 import ../rules/rats { raisin_game, road_to_fame }
-import ../visitor { open_game, open_script, raisin_chase, seed }
+import ../visitor { nap, open_game, open_script, raisin_chase, seed }
 import ./choices { label }
 
 with test_tabs
@@ -30,6 +30,19 @@ test "the key 5 drops the clip only once it's won and an envelope is sealed, and
   expect doubt_and_nest(tab) == ["0 of 8"] and tab.has_text(css(".week .won"), "Mon")
   tab.click(label(raisin_chase()[2]))
   expect tab.count(css(".hit")) == 1 and doubt_and_nest(tab) == ["1 of 8"]
+}
+
+test "the nest says when it's empty, and otherwise what a drop would do" {
+  empty = "It’s empty. A day’s scheme wins a keepsake."
+  tab = open_game([], week_seed: each(0, 1, 4_294_967_295))
+  expect tab.texts(css(".distraction")) == [empty]
+  nap(tab, 3)
+  expect tab.texts(css(".distraction")) == ["Dropping one takes up to 3 off Vetch’s doubt."]
+
+  tab.click("Drop a paper clip")
+  nap(tab, 1)
+  expect tab.is_visible("Trial 5 of 28. Her prediction is sealed.")
+  expect tab.texts(css(".distraction")) == [empty]
 }
 
 test "keepsakes go oldest first, one for each press, and the hints follow" {
