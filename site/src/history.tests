@@ -5,10 +5,10 @@ import ./rules/box { Choice }
 import ./rules/diary { nibbles_in }
 import ./rules/game { Game }
 import ./rules/paper { Finding }
-import ./rules/rats { mostly_low, scripted_week, spite }
+import ./rules/rats { mostly_low, scripted_game, spite }
 import ./story/article
 import ./views/choices { label }
-import ./visitor { open_game, saved_game, scripted_choices, seed, warns }
+import ./visitor { open_game, seed, warns }
 
 with test_tabs
 
@@ -62,10 +62,10 @@ type Step =
 // The week begins at its last trial, which decides whether she passes. So two tabs can disagree
 // about a choice, a paper, the best week and the next week, in a few moves.
 fn follow_history(steps: [Step], dismisses: Bool = false) {
-  begun = scripted_choices(mostly_low[..27])
-  plan = scripted_week(seed, mostly_low[..27]).sealed
-  tab = open_game(begun)
-  var shown = History { games: [json.decode<Game>(saved_game(begun))] }
+  begun = scripted_game(seed, mostly_low[..27])
+  plan = begun.study().sealed
+  tab = open_game(begun.choices)
+  var shown = History { games: [begun] }
   var saved = shown
   for step in steps + [Step.play(1, true)] {
     tab.set_storage_full(step is :play_without_room(_, _) | :reload_without_room)
@@ -104,7 +104,7 @@ fn follow_history(steps: [Step], dismisses: Bool = false) {
   }
 
   // A week in which he eats nothing shows the collection, and adds only its own paper.
-  fasting = saved_game(scripted_choices("-".repeat(28)), stage: :published)
+  fasting = json.encode(scripted_game(seed, "-".repeat(28)))
   tab.store(:unsent, "week", fasting, is_heard: false)
   tab.set_storage_full(true)
   tab.reload()

@@ -1,7 +1,7 @@
 import json
 import test_tabs { BrowserTab, TabStorageArea, css, open_blank_tab, open_tab }
 import ./rules/game { Stage }
-import ./rules/rats { scripted_week }
+import ./rules/rats { scripted_game }
 import ./views/choices { label }
 import ./visitor {
   open_game, open_older, open_saved, open_upgraded, raisin_chase, saved_game, seed,
@@ -297,7 +297,7 @@ test "a week from before he took raisins keeps what it ate, and goes without fro
 
 test "a Friday that was won by a raisin, before he took raisins, stays won" {
   // This Friday came to 15 nibbles, and would now come to 14.
-  choices = scripted_week(seed, "-----++-+-++--++++++").trials.map(trial => trial.choice)
+  choices = scripted_game(seed, "-----++-+-++--++++++").choices
   expect not open_game(choices).texts(css(".nest li")).has("a cheese flag")
 
   tab = open_older(choices)

@@ -1,8 +1,6 @@
 import test_tabs { css, open_blank_tab, open_tab, wait }
 import ./rules/rats { mostly_low }
-import ./visitor {
-  move_on, nap, open_game, saved_game, scripted_choices, thwart_her_all_week, warns,
-}
+import ./visitor { move_on, nap, open_game, open_script, saved_game, thwart_her_all_week, warns }
 
 with test_tabs
 
@@ -97,7 +95,7 @@ test "a tab that goes while there's room saves its paper and its week first" {
   tab.set_storage_full(false)
   tab.reload()
   expect tab.texts(css("main")) == trial
-  expect open_game(scripted_choices(mostly_low), stage: :published).count(css(".found")) == 2
+  expect open_script(mostly_low).count(css(".found")) == 2
 }
 
 test "a dismissed warning comes back with the next unsaved move, and goes once that's saved" {

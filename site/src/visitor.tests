@@ -3,7 +3,7 @@ import json
 import test_tabs { BrowserTab, css, open_blank_tab, open_tab, role }
 import ./rules/box { Choice }
 import ./rules/game { Game, Stage }
-import ./rules/rats { raisin_game, scripted_week, study_of }
+import ./rules/rats { choices_in, play_trial, scripted_game, study_of }
 import ./views/choices { label }
 
 pub const seed = 1
@@ -11,9 +11,8 @@ pub const seed = 1
 // A saved game with these choices, moved on from the last of them to `stage`.
 pub fn saved_game(choices: [Choice], stage: Stage = :choosing, week_seed: u32 = seed) -> Text {
   var saved = Game(week_seed)
-  for choice in choices {
-    while saved.stage != :choosing { saved.move_on() }
-    saved.choose(choice)
+  for i, choice in choices {
+    if i + 1 < choices.size { play_trial(edit saved, choice) } else { saved.choose(choice) }
   }
 
   while saved.stage != stage { saved.move_on() }
@@ -25,8 +24,10 @@ pub fn open_game(choices: [Choice], stage: Stage = :choosing, week_seed: u32 = s
   open_saved(saved_game(choices, stage: stage, week_seed: week_seed))
 }
 
-// The script is one for `raisin_game`.
-pub fn open_script(script: Str) -> BrowserTab { open_saved(json.encode(raisin_game(seed, script))) }
+// rules/rats.tests says how a script is written.
+pub fn open_script(script: Str) -> BrowserTab {
+  open_saved(json.encode(scripted_game(seed, script)))
+}
 
 pub fn open_saved(saved: Str) -> BrowserTab {
   // A test can reach :unsent only once the page is open.
@@ -87,15 +88,8 @@ pub fn warns(tab: BrowserTab) -> Bool {
   tab.count(role(:alert), showing: "Your changes couldn't be saved on this device.") == 1
 }
 
-// The script is one for `scripted_week`.
-pub fn scripted_choices(script: Str) -> List<Choice> {
-  scripted_week(seed, script).trials.map(trial => trial.choice)
-}
-
 // The choices of a rat that follows the raisin all week.
-pub fn raisin_chase() -> List<Choice> {
-  study_of(seed, plan => plan.setup.raisin).trials.map(trial => trial.choice)
-}
+pub fn raisin_chase() -> List<Choice> { choices_in(study_of(seed, plan => plan.setup.raisin)) }
 
 // Two days whose figures the tests have worked out by hand, from these setups:
 //

@@ -1,9 +1,5 @@
-import ./rats { spite, study_of }
+import ./rats { inquiry_trials, spite, study_of }
 import ./study { replay }
-
-fn inquiry_trials(entries: [Entry]) -> List<Int> {
-  entries.filter(entry => entry.has_inquiry).map(entry => entry.number)
-}
 
 test "a raisin chaser brings an inquiry on every eighth trial" (seed: u32) {
   entries = diary_of(study_of(seed, plan => plan.setup.raisin), [])

@@ -1,21 +1,14 @@
 import ./diary { diary_of, doubt_after }
 import ./game { Game }
-import ./rats { study_of }
+import ./rats { inquiry_trials, play_trial, study_of }
 import ./study { replay }
 
 fn held_trials(entries: [Entry]) -> List<Int> {
   entries.filter(entry => entry.is_raisin_held).map(entry => entry.number)
 }
 
-fn inquiry_trials(entries: [Entry]) -> List<Int> {
-  entries.filter(entry => entry.has_inquiry).map(entry => entry.number)
-}
-
 fn nap(edit played: Game, times: Int) {
-  for _ in 0..times {
-    played.choose(:nap)
-    while played.stage is :revealed | :evening { played.move_on() }
-  }
+  for _ in 0..times { play_trial(edit played, :nap) }
 }
 
 test "a napper goes without the raisin in eleven trials" (seed: u32) {

@@ -2,13 +2,13 @@ import json
 import ./box { Choice }
 import ./diary { doubt_after, hits_in, inquiries_in, nibbles_in }
 import ./game { Game }
-import ./rats { raisin_game, road_to_fame }
+import ./rats { play_trial, road_to_fame, scripted_game }
 
 fn doubt_in(played: Game) -> Int { doubt_after(played.diary(), played.drops) }
 fn nest_in(played: Game) -> List<Day> { nest_of(played.diary(), played.drops) }
 
 test "a keepsake is dropped only once it's won, and while an envelope is sealed" (seed: u32) {
-  var played = raisin_game(seed, "+5")
+  var played = scripted_game(seed, "rd")
   expect doubt_in(played) == 1 and played.drops.is_empty()
 
   played.choose(played.study().sealed.setup.raisin)
@@ -23,12 +23,12 @@ test "a keepsake is dropped only once it's won, and while an envelope is sealed"
 }
 
 test "two drops and five misses keep him away all week" (seed: u32) {
-  for (script, doubt) in [(10, 7), (11, 4), (14, 7), (15, 4)] {
-    expect doubt_in(raisin_game(seed, road_to_fame[..script])) == doubt
+  for (moves, doubt) in [(10, 7), (11, 4), (14, 7), (15, 4)] {
+    expect doubt_in(scripted_game(seed, road_to_fame[..moves])) == doubt
   }
 
   for astray in 1..=3 {
-    played = raisin_game(seed, road_to_fame, astray: astray)
+    played = scripted_game(seed, road_to_fame, astray: astray)
     expect played.drops == [
       Drop { keepsake: :monday, before_trial: 11 },
       Drop { keepsake: :wednesday, before_trial: 14 },
@@ -39,15 +39,15 @@ test "two drops and five misses keep him away all week" (seed: u32) {
 }
 
 test "several keepsakes can go before one trial, but none once he has no doubt" (seed: u32) {
-  twice = raisin_game(seed, "+++++++++++++++55")
+  twice = scripted_game(seed, "rrrrrrrrrrrrrrrdd")
   expect dropped_before(16, twice.drops) == [Day.monday, Day.wednesday] and doubt_in(twice) == 1
 
-  once = raisin_game(seed, "+++++++++++55")
+  once = scripted_game(seed, "rrrrrrrrrrrdd")
   expect nest_in(once) == [Day.wednesday] and doubt_in(once) == 0
 }
 
 test "a save that drops a keepsake twice, or ahead of time, is refused" {
-  saved = json.encode(raisin_game(0, road_to_fame[..15]))
+  saved = json.encode(scripted_game(0, road_to_fame[..15]))
   expect json.try_decode<Game>(saved) is not none
   expect json.try_decode<Game>(saved.replace("wednesday", "monday")) is none
   expect json.try_decode<Game>(saved.replace(":14", ":15")) is none
@@ -79,8 +79,7 @@ test "any week of choices and drops agrees with a running tally" (
       expect played.study().sealed == plan
     } else {
       choice = if move is :pick(picked) { picked } else { plan.prediction }
-      played.choose(choice)
-      while played.stage is :revealed | :evening { played.move_on() }
+      play_trial(edit played, choice)
 
       is_right = choice == plan.prediction
       treat = [1, 2, 3, 3, 5][Int(plan.favorite)] * [3, 3, 2, 2, 1, 1, 1, 1, 1, 1, 0][spirits]

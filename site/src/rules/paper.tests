@@ -1,7 +1,5 @@
 import ./diary { diary_of, inquiries_in }
-import ./rats {
-  half_low, mostly_low, raisin_game, road_to_fame, scripted_week, study_of, wary_game, week_of,
-}
+import ./rats { half_low, mostly_low, road_to_fame, scripted_game, study_of, wary_game, week_of }
 import ./study { replay }
 
 fn paper_of(week: Study) -> Paper { write_up(week, inquiries_in(diary_of(week, []))) }
@@ -41,13 +39,13 @@ test "a rat that also minds the professor gets any theory published" (seed: u32,
 
 test "the ticket's weeks end as it says, whatever the seed" (seed: u32, astray: u8) {
   for (script, hits, inquiries, verdict) in [
-    ("+".repeat(28), 28, 3, Verdict.retracted),
+    ("r".repeat(28), 28, 3, Verdict.retracted),
     (road_to_fame, 23, 0, Verdict.famous),
-    (road_to_fame[..27] + "+++", 24, 1, Verdict.passed),
-    ("+".repeat(15) + "-".repeat(13), 15, 1, Verdict.inconclusive),
-    ("+".repeat(16) + "-".repeat(12), 16, 2, Verdict.retracted),
+    (road_to_fame[..27] + "rrr", 24, 1, Verdict.passed),
+    ("r".repeat(15) + "x".repeat(13), 15, 1, Verdict.inconclusive),
+    ("r".repeat(16) + "x".repeat(12), 16, 2, Verdict.retracted),
   ] {
-    paper = raisin_game(seed, script, astray: Int(astray) % 3 + 1).paper()
+    paper = scripted_game(seed, script, astray: Int(astray) % 3 + 1).paper()
     expect (paper.hits, paper.inquiries, paper.verdict()) == (hits, inquiries, verdict)
   }
 
@@ -70,8 +68,7 @@ test "the eighth visit earns a home" {
 }
 
 test "14 low trials of 28 don't wear her out, and 15 do" {
-  (half, more) =
-    (diary_of(scripted_week(0, half_low), []), diary_of(scripted_week(0, mostly_low), []))
+  (half, more) = (scripted_game(0, half_low).diary(), scripted_game(0, mostly_low).diary())
   expect half.count(entry => entry.spirits <= 3) == 14 and not is_worn_out(half)
   expect more.count(entry => entry.spirits <= 3) == 15 and is_worn_out(more)
 }

@@ -1,4 +1,4 @@
-import ./rats { study_of, week_of }
+import ./rats { choices_in, study_of, week_of }
 import ./theories { LampLaw, Theory }
 import ./trials { score }
 
@@ -36,8 +36,8 @@ test "changing a choice changes no prediction up to it" (
   pattern: [Choice],
   other: Choice,
 ) {
-  played = week_of(seed, pattern).trials
-  choices = played.map(trial => trial.choice)
+  week = week_of(seed, pattern)
+  (played, choices) = (week.trials, choices_in(week))
   for i in 0..played.size by 9 {
     changed = replay(seed, choices[..i] + [other]).trials
     expect changed.map(trial => trial.plan) == played[..=i].map(trial => trial.plan)

@@ -1,6 +1,6 @@
 import ../rules/box { Choice }
 import ../rules/diary { diary_of }
-import ../rules/rats { study_of, week_of }
+import ../rules/rats { choices_in, study_of, week_of }
 import ../rules/study { replay }
 import ../rules/theories { Theory }
 import ./sagas { saga }
@@ -10,7 +10,7 @@ test "each call has that day's hits, and a new episode about her favorite" (
   first: Choice,
   rest: [Choice],
 ) {
-  choices = week_of(seed, [first] + rest).trials.map(trial => trial.choice)
+  choices = choices_in(week_of(seed, [first] + rest))
   var favorites = List<Theory>()
   for i, day in Day.all {
     week = replay(seed, choices[..4 * i + 4])

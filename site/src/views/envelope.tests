@@ -1,6 +1,6 @@
 import test_tabs { BrowserTab, css }
 import ../rules/box { Choice }
-import ../rules/rats { raisin_game, study_of }
+import ../rules/rats { choices_in, scripted_game, study_of }
 import ../visitor { open_game, open_script, raisin_chase, raisin_place, seed }
 import ./choices { label }
 
@@ -101,13 +101,13 @@ test "he has the raisin no longer than the week, and the next week begins with i
 }
 
 test "an inquiry after the last trial takes no raisin" {
-  choices = raisin_game(seed, "+-+-" + "+".repeat(24)).choices
+  choices = scripted_game(seed, "rxrx" + "r".repeat(24)).choices
   tab = open_game(choices, stage: :revealed)
   expect tab.count(css(".inquiry")) == 1 and not tab.has_text(css(".inquiry"), "raisin")
 }
 
 test "an inquiry while he has the raisin gives one date for its return" {
-  choices = study_of(seed, plan => plan.forecast(:lamp)).trials.map(trial => trial.choice)
+  choices = choices_in(study_of(seed, plan => plan.forecast(:lamp)))
   expect open_game(choices[..10], stage: :revealed).texts(css(".seizure, .custody")) == [
     "He’s taking the raisin as evidence all over again.",
     "Professor Vetch has the raisin through trial 14.",
@@ -122,7 +122,7 @@ test "a keepsake doesn't change how long he has the raisin" {
 }
 
 test "while he has the raisin, she doesn't say that it's in the box" {
-  tab = open_script("+".repeat(each(8..12)))
+  tab = open_script("r".repeat(each(8..12)))
   expect tab.has_text(css(".setup"), "The raisin’s empty dish is by")
   expect not tab.has_text(css(".remark"), "raisin")
 }

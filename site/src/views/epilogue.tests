@@ -1,14 +1,11 @@
 import json
 import test_tabs { css }
-import ../rules/rats { half_low, mostly_low, road_to_fame, scripted_week, study_of }
-import ../rules/shelf { Shelf }
-import ../rules/study { Study }
 import ../rules/box { Choice }
-import ../visitor { open_game, open_script, seed }
+import ../rules/rats { choices_in, half_low, mostly_low, road_to_fame, study_of }
+import ../rules/shelf { Shelf }
+import ../visitor { open_game, open_script, raisin_chase, seed }
 
 with test_tabs
-
-fn choices_in(week: Study) -> List<Choice> { week.trials.map(trial => trial.choice) }
 
 test "a rat that keeps the professor away makes her career" {
   tab = open_script(road_to_fame)
@@ -19,7 +16,7 @@ test "a rat that keeps the professor away makes her career" {
 }
 
 test "an honest raisin chaser gets her paper retracted, and doesn't collect her theory's" {
-  tab = open_game(choices_in(study_of(seed, plan => plan.setup.raisin)), stage: :published)
+  tab = open_game(raisin_chase(), stage: :published)
   expect tab.has_text(css(".afterward"), "head of security") and tab.count(css(".cap")) == 0
   expect tab.is_visible("1 of 8 papers published")
   expect tab.texts(css(".found")) == ["Retracted: A Rat Too Good to Be True"]
@@ -92,7 +89,7 @@ test "one more low trial wears her out, and one more miss costs her the thesis" 
     (mostly_low, "She keeps bees.", 1),
     ("+++-++-++-+---++-++------+++", "opens a bakery", 0),
   )
-  tab = open_game(choices_in(scripted_week(seed, script)), stage: :published)
+  tab = open_script(script)
   expect tab.has_text(css(".afterward"), fate) and tab.count(css(".cap")) == caps
 }
 

@@ -52,7 +52,7 @@ test "the appendix sorts its trials by number, down and then up again" {
 }
 
 test "the paper counts the inquiries, and its appendix shows each inquiry and each drop" {
-  tab = open_script("+".repeat(15) + "55" + "+".repeat(7) + "-".repeat(6))
+  tab = open_script("r".repeat(15) + "dd" + "r".repeat(7) + "x".repeat(6))
   expect tab.has_text(css(".results"), "Professor Vetch held 2 inquiries.")
   tab.click("Appendix: every trial")
   var events = List<Text>()

@@ -49,17 +49,17 @@ test "a week of naps gets her paper on Habit retracted" {
 test "after one inquiry she passes at best, and after two she's retracted if she would have" {
   (script, name, title) = each(
     (
-      road_to_fame[..27] + "+++",
+      road_to_fame[..27] + "rrr",
       "Journal of Respectable Rodent Studies",
       "The Raisin Is the Reason",
     ),
     (
-      "+".repeat(15) + "-".repeat(13),
+      "r".repeat(15) + "x".repeat(13),
       "Bulletin of Null Results",
       "Five Things That Do Not Explain a Rat",
     ),
     (
-      "+".repeat(16) + "-".repeat(12),
+      "r".repeat(16) + "x".repeat(12),
       "Register of Withdrawn Claims",
       "Retracted: A Rat Too Good to Be True",
     ),

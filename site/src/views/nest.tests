@@ -1,6 +1,6 @@
 import json
 import test_tabs { BrowserTab, css, open_tab, wait }
-import ../rules/rats { raisin_game, road_to_fame }
+import ../rules/rats { road_to_fame, scripted_game }
 import ../visitor { nap, open_game, open_script, raisin_chase, seed }
 import ./choices { label }
 
@@ -11,7 +11,7 @@ fn doubt_and_nest(tab: BrowserTab) -> List<Text> {
 }
 
 test "the key 5 drops the clip only once it's won and an envelope is sealed, and for good" {
-  tab = open_script("+")
+  tab = open_script("r")
   tab.press("5")
   expect doubt_and_nest(tab) == ["1 of 8"] and tab.is_disabled("Drop a keepsake")
 
@@ -46,7 +46,7 @@ test "the nest says when it's empty, and otherwise what a drop would do" {
 }
 
 test "keepsakes go oldest first, one for each press, and the hints follow" {
-  tab = open_script("+".repeat(15))
+  tab = open_script("r".repeat(15))
   expect tab.count(css(".risk.warning")) == 1
   tab.key_down("5")
   tab.key_repeat("5")
@@ -79,9 +79,9 @@ test "each press of 5 drops a keepsake however quick it is, as does Enter on the
 }
 
 test "in a tab that's behind, a drop only catches up" {
-  tab = open_script("+".repeat(11))
+  tab = open_script("r".repeat(11))
   expect doubt_and_nest(tab) == ["3 of 8", "a paper clip", "the professor’s button"]
-  newer = json.encode(raisin_game(seed, "+".repeat(11) + "5"))
+  newer = json.encode(scripted_game(seed, "r".repeat(11) + "d"))
   tab.store(:unsent, "week", newer, is_heard: false)
   for _ in 0..2 {
     tab.press("5")
@@ -91,15 +91,15 @@ test "in a tab that's behind, a drop only catches up" {
 }
 
 test "a tab that missed a drop neither drops another nor chooses, though he still has doubt" {
-  tab = open_script("+".repeat(15))
-  newer = json.encode(raisin_game(seed, "+".repeat(15) + "5"))
+  tab = open_script("r".repeat(15))
+  newer = json.encode(scripted_game(seed, "r".repeat(15) + "d"))
   tab.store(:unsent, "week", newer, is_heard: false)
   tab.click(each("Drop a paper clip", "Take a nap"))
   expect tab.stored(:unsent, "week") == newer and doubt_and_nest(tab)[0] == "4 of 8"
 }
 
 test "two tabs share one nest" {
-  left = open_script("+".repeat(15))
+  left = open_script("r".repeat(15))
   right = open_tab("/")
   left.click("Drop a paper clip")
   right.click("Drop the professor’s button")
@@ -108,7 +108,7 @@ test "two tabs share one nest" {
 
 test "the keys still work once the button that was clicked has nothing more to drop" {
   set_time_limit(120s)
-  tab = open_script("++")
+  tab = open_script("rr")
   tab.resize(360, 740)
   tab.click("Drop a paper clip")
   expect not tab.overflows_horizontally(css("html"))
