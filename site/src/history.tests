@@ -8,7 +8,7 @@ import ./rules/paper { Finding }
 import ./rules/rats { mostly_low, scripted_game, spite }
 import ./story/article
 import ./views/choices { label }
-import ./visitor { open_game, seed, warns }
+import ./visitor { fall_behind, open_game, seed, warns }
 
 with test_tabs
 
@@ -105,7 +105,7 @@ fn follow_history(steps: [Step], dismisses: Bool = false) {
 
   // A week in which he eats nothing shows the collection, and adds only its own paper.
   fasting = json.encode(scripted_game(seed, "-".repeat(28)))
-  tab.store(:unsent, "week", fasting, is_heard: false)
+  fall_behind(tab, fasting)
   tab.set_storage_full(true)
   tab.reload()
   expect Set.of(tab.texts(css(".found")))

@@ -4,7 +4,7 @@ import ./rules/game { Stage }
 import ./rules/rats { scripted_game }
 import ./views/choices { label }
 import ./visitor {
-  open_game, open_older, open_saved, open_upgraded, raisin_chase, saved_game, seed,
+  fall_behind, older_week, open_game, open_saved, open_upgraded, raisin_chase, saved_game, seed,
   thwart_her_all_week,
 }
 
@@ -100,9 +100,6 @@ test "sound is off until it's asked for, and a trial plays with it on" {
   tab.click("Ring the bell")
   expect tab.is_checked("Sound") and tab.is_visible("Ines 1, Rat 0")
 }
-
-// Another tab saves this game while this one is frozen, so this one doesn't hear of it.
-fn fall_behind(tab: BrowserTab, newer: Str) { tab.store(:unsent, "week", newer, is_heard: false) }
 
 test "a choice from a tab that's behind is dropped, and the tab catches up" {
   tab = open_game([:nap])
@@ -248,8 +245,7 @@ test "what an earlier version saved is carried over, and doesn't undo later play
 }
 
 test "a week from before the professor opens at the same envelope, and is judged by his rules" {
-  naps = List.filled(10, `"nap"`).join(",")
-  tab = open_saved(`{"seed":1,"choices":[` + naps + `],"stage":"choosing"}`)
+  tab = open_saved(older_week(:before_professor, [:nap; 10]))
 
   // This is the trial that the earlier version showed for that save, but for the raisin.
   expect tab.texts(css(".report > *")) == [
@@ -265,9 +261,8 @@ test "a week from before the professor opens at the same envelope, and is judged
 }
 
 test "a week that ended before the professor is judged again, and its old paper is kept" {
-  naps = List.filled(28, `"nap"`).join(",")
   tab = open_upgraded([
-    ("week", `{"seed":1,"choices":[` + naps + `],"stage":"published"}`),
+    ("week", older_week(:before_professor, [:nap; 28], stage: :published)),
     ("shelf", `{"findings":[{"law":"habit"}],"most_nibbles":99}`),
   ])
   expect tab.texts(css(".found"))
@@ -282,12 +277,12 @@ test "a week that ended before the professor is judged again, and its old paper 
 
 test "a week from before he took raisins keeps what it ate, and goes without from its next trial" {
   // The inquiry followed trial 8. That version paid 13 nibbles by then, and 3 for trial 9.
-  tab = open_older(raisin_chase()[..9], stage: :revealed)
+  tab = open_saved(older_week(:before_raisin_rule, raisin_chase()[..9], stage: :revealed))
   expect tab.texts(css(".meal")) == ["You get 2 helpings of dry pellet and the raisin: +3 nibbles."]
   expect tab.texts(css("#rat .figure")) == ["16 nibbles"]
 
   for (number, total) in [(10, 17), (11, 18), (12, 19), (13, 21)] {
-    while tab.count(css(".onward")) > 0 { tab.click(css(".onward")) }
+    visitor.move_on(tab)
     expect tab.is_visible("Trial {number} of 28. Her prediction is sealed.")
     tab.click(label(raisin_chase()[number - 1]))
     tab.reload()
@@ -300,13 +295,13 @@ test "a Friday that was won by a raisin, before he took raisins, stays won" {
   choices = scripted_game(seed, "-----++-+-++--++++++").choices
   expect not open_game(choices).texts(css(".nest li")).has("a cheese flag")
 
-  tab = open_older(choices)
+  tab = open_saved(older_week(:before_raisin_rule, choices))
   tab.click("Take a nap")
   expect tab.texts(css(".nest li")).has("a cheese flag")
 }
 
 test "a week that ended before he took raisins keeps its paper's nibbles" {
-  tab = open_older(raisin_chase(), stage: :published)
+  tab = open_saved(older_week(:before_raisin_rule, raisin_chase(), stage: :published))
   expect tab.has_text(css(".thanks"), "was paid 54 nibbles")
   expect tab.is_visible("Your best week: 54 nibbles")
   tab.click("Appendix: every trial")

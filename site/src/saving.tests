@@ -1,6 +1,8 @@
 import test_tabs { css, open_blank_tab, open_tab, wait }
 import ./rules/rats { mostly_low }
-import ./visitor { move_on, nap, open_game, open_script, saved_game, thwart_her_all_week, warns }
+import ./visitor {
+  fall_behind, move_on, nap, open_game, open_script, saved_game, thwart_her_all_week, warns,
+}
 
 with test_tabs
 
@@ -63,7 +65,7 @@ test "a frozen tab's next move joins a saved week that disagrees, and keeps its 
   tab.set_storage_full(true)
   nap(tab, 1)
   tab.set_storage_full(false)
-  tab.store(:unsent, "week", elsewhere, is_heard: false)
+  fall_behind(tab, elsewhere)
   tab.click("Press the lever")
   expect tab.stored(:unsent, "week") == expected
   expect tab.texts(css("main h2")) == open_tab("/").texts(css("main h2"))

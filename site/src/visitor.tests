@@ -32,9 +32,14 @@ pub fn open_script(script: Str) -> BrowserTab {
 pub fn open_saved(saved: Str) -> BrowserTab {
   // A test can reach :unsent only once the page is open.
   tab = open_tab("/")
-  tab.store(:unsent, "week", saved, is_heard: false)
+  fall_behind(tab, saved)
   tab.reload()
   tab
+}
+
+// Another tab saves this game while this one is frozen, so this one doesn't hear of it.
+pub fn fall_behind(tab: BrowserTab, newer: Str) {
+  tab.store(:unsent, "week", newer, is_heard: false)
 }
 
 // Opens the page for the first time, in a browser where earlier versions saved these in :unsent.
@@ -51,10 +56,13 @@ pub fn upgrade(tab: BrowserTab, saved: [(Text, Text)]) {
   tab.reload()
 }
 
-// A week under `seed`, as it was saved before he took raisins.
-pub fn open_older(choices: [Choice], stage: Stage = :choosing) -> BrowserTab {
+pub type Version = before_professor | before_raisin_rule
+
+// A week under `seed`, as an earlier version saved it.
+pub fn older_week(version: Version, choices: [Choice], stage: Stage = :choosing) -> Text {
   names = choices.map(choice => "\"{choice.name}\"").join(",")
-  open_saved("\{\"seed\":{seed},\"choices\":[{names}],\"stage\":\"{stage.name}\",\"drops\":[]}")
+  drops = if version == :before_professor { "" } else { `,"drops":[]` }
+  "\{\"seed\":{seed},\"choices\":[{names}],\"stage\":\"{stage.name}\"{drops}}"
 }
 
 pub fn move_on(tab: BrowserTab) {
@@ -71,11 +79,15 @@ pub fn nap(tab: BrowserTab, times: Int) {
 
 pub fn thwart_her_all_week(tab: BrowserTab) {
   for _ in 0..28 {
-    favorite = tab.texts(css(".contest .theory-tag"))[0]
-    expects_bell = tab.texts(css("#hint-bell .theory-tag")).has(favorite)
-    tab.click(label(if expects_bell { :lever } else { :bell }))
+    tab.click(label(if is_foreseen(tab, :bell) { :lever } else { :bell }))
     move_on(tab)
   }
+}
+
+// A player can work out the envelope: it names the choice whose hint has her favorite theory.
+pub fn is_foreseen(tab: BrowserTab, choice: Choice) -> Bool {
+  favorite = tab.texts(css(".contest .theory-tag"))[0]
+  tab.texts(css("#hint-{choice.name} .theory-tag")).has(favorite)
 }
 
 // Where the raisin, or its empty dish, is drawn.

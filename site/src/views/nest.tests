@@ -1,7 +1,7 @@
 import json
 import test_tabs { BrowserTab, css, open_tab, wait }
 import ../rules/rats { road_to_fame, scripted_game }
-import ../visitor { nap, open_game, open_script, raisin_chase, seed }
+import ../visitor { fall_behind, nap, open_game, open_script, raisin_chase, seed }
 import ./choices { label }
 
 with test_tabs
@@ -82,7 +82,7 @@ test "in a tab that's behind, a drop only catches up" {
   tab = open_script("r".repeat(11))
   expect doubt_and_nest(tab) == ["3 of 8", "a paper clip", "the professor’s button"]
   newer = json.encode(scripted_game(seed, "r".repeat(11) + "d"))
-  tab.store(:unsent, "week", newer, is_heard: false)
+  fall_behind(tab, newer)
   for _ in 0..2 {
     tab.press("5")
     expect doubt_and_nest(tab) == ["0 of 8", "the professor’s button"]
@@ -93,7 +93,7 @@ test "in a tab that's behind, a drop only catches up" {
 test "a tab that missed a drop neither drops another nor chooses, though he still has doubt" {
   tab = open_script("r".repeat(15))
   newer = json.encode(scripted_game(seed, "r".repeat(15) + "d"))
-  tab.store(:unsent, "week", newer, is_heard: false)
+  fall_behind(tab, newer)
   tab.click(each("Drop a paper clip", "Take a nap"))
   expect tab.stored(:unsent, "week") == newer and doubt_and_nest(tab)[0] == "4 of 8"
 }

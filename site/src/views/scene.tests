@@ -1,5 +1,5 @@
 import test_tabs { BrowserTab, css }
-import ../visitor { open_game, two_days }
+import ../visitor { move_on, open_game, two_days }
 import ./choices { label }
 
 with test_tabs
@@ -33,7 +33,7 @@ test "the professor looms as his doubt grows, and most of all at an inquiry" {
     style = tab.attribute(css(".professor"), "style") else ""
     expect style.contains("110px {198 - 12 * doubt}px")
     expect tab.count(css(".magnifier")) == if doubt == 8 { 1 } else { 0 }
-    while tab.count(css(".onward")) > 0 { tab.click(css(".onward")) }
+    move_on(tab)
     tab.click("Take a nap")
   }
 
