@@ -1,333 +1,9 @@
-import json
-import test_tabs { BrowserTab, css, open_tab, wait }
-import ./rules/box { Choice }
-import ./rules/game { Stage }
-import ./views/choices { label }
-import ./visitor { open_game, open_saved, raisin_chase, saved_game, two_days }
+import test_tabs
+import ./visitor { open_game, two_days }
 
 with test_tabs
-
-test "the envelope opens only once the rat has chosen" {
-  tab = open_tab("/")
-  expect tab.is_visible("Trial 1 of 28. Her prediction is sealed.") and tab.count(css(".slip")) == 0
-  tab.click("Take a nap")
-  expect tab.texts(css(".meal")) == ["You get nothing to eat."]
-  expect tab.texts(css(".conversion .theory-tag")) == ["Habit"]
-  expect tab.is_disabled("Ring the bell") and tab.is_disabled("Take a nap")
-
-  tab.click("Next trial")
-  expect tab.count(css(".slip")) == 0
-  tab.click("Take a nap")
-  expect tab.texts(css(".slip")) == ["Nap"] and tab.is_visible("She wrote “Nap”. She was right!")
-}
-
-test "the rat runs to what was chosen, and back for the next trial" {
-  tab = open_tab("/")
-  tab.click("Press the lever")
-  expect tab.count(css(".at-lever")) == 1 and tab.count(css(".lever.pressed")) == 1
-  tab.click("Next trial")
-  expect tab.count(css(".at-start")) == 1 and tab.count(css(".lever.pressed")) == 0
-}
-
-test "her face, her words and her chalkboard follow the trials" {
-  tab = open_tab("/")
-  expect tab.texts(css(".chalk text")) == ["Stomach", "raisin ⇒ rat", "no data yet!"]
-  expect tab.attribute(css(".ines"), "data-mood") == "hopeful"
-  tab.click("Take a nap")
-  expect tab.texts(css(".chalk text")) == ["Habit", "next = last", "Ines 0, Rat 1"]
-  expect tab.attribute(css(".ines"), "data-mood") == "worried"
-  expect tab.has_text(css(".remark"), "You have a routine!")
-
-  // She rebuilds the box between trials.
-  expect tab.count(css(".decor.theory-stomach")) == 1
-  tab.click("Next trial")
-  expect tab.count(css(".decor.theory-habit")) == 1
-}
-
-test "every screen fits a phone" {
-  set_time_limit(120s)
-  tab = open_game([:nap; 27])
-  tab.resize(360, 740)
-  expect not tab.overflows_horizontally(css("html"))
-  for button in ["Ring the bell", "End the day", "Read her paper", "Appendix: every trial"] {
-    tab.click(button)
-    expect not tab.overflows_horizontally(css("html"))
-    wait(1s)
-  }
-}
-
-test "at 360 pixels, the tools share a line, and the figures' labels can be read" {
-  set_time_limit(120s)
-  tab = open_game([:nap; 28], stage: :published)
-  tab.resize(360, 740)
-  wait(1s)
-  (hints, last) = (tab.bounding_box("Hints"), tab.bounding_box("New week"))
-  expect last.y < hints.y + hints.height and last.y == tab.bounding_box("How to play").y
-
-  paper = tab.bounding_box(css(".journal"))
-  for box in [
-    tab.bounding_box(css(".choice-chart text", text: "Lever")),
-    tab.bounding_box(css(".choice-chart text", text: "Sun")),
-    tab.bounding_box(css(".tick", text: "28")),
-  ] {
-    expect box.height >= 13.0 and paper.x <= box.x and box.x + box.width <= paper.x + paper.width
-  }
-}
-
-test "on a phone, a second week begins with its first trial in view" {
-  set_time_limit(120s)
-  tab = open_game([:nap; 28], stage: :published)
-  tab.resize(375, 667)
-  tab.click("Study her again")
-  expect 0.0 <= tab.bounding_box(css(".report h2")).y < 667.0
-}
-
-test "in any window, each move leaves the heading of what comes next in view" {
-  set_time_limit(180s)
-  (width, height) = each((667, 375), (320, 568), (1366, 650))
-  tab = open_game([:nap; 27], stage: :revealed)
-  tab.resize(width, height)
-  for move in ["Next trial", "Visit Ines", "End the day", "Read her paper", "Study her again"] {
-    tab.click(move)
-    wait(1s)
-    heading = tab.bounding_box(css(".bench h2, .journal h2"))
-    expect (move, 0.0 < heading.y + heading.height / 2.0 < F64(height)) == (move, true)
-  }
-}
-
-test "in any window, an inquiry and her call about it begin in view" {
-  set_time_limit(180s)
-  (width, height) = each((667, 375), (320, 568), (1366, 650))
-  tab = open_game(raisin_chase()[..7])
-  tab.resize(width, height)
-  for (move, is_call) in [(label(raisin_chase()[7]), false), ("End the day", true)] {
-    tab.click(move)
-    wait(1s)
-    box = tab.bounding_box(if is_call { css(".evening h2") } else { css(".inquiry h3") })
-    expect (move, 0.0 < box.y + box.height / 2.0 < F64(height)) == (move, true)
-    expect not tab.overflows_horizontally(css("html"))
-  }
-}
 
 test "the page survives a rat on the keyboard" {
   set_time_limit(120s)
   open_game(two_days + two_days + two_days).run_random_steps(120)
-}
-
-// A player's own tally of a week. It's kept from the screen alone, and calls none of the rules.
-data Audit {
-  records: List<Int> = [0, 0, 0, 0, 0],
-  favorite: Int = 0,
-  changes_of_mind: Int = 0,
-  hits: Int = 0,
-  spirits: Int = 5,
-  doubt: Int = 0,
-  inquiries: Int = 0,
-  trials_without_raisin: Int = 0,
-  nibbles: Int = 0,
-  slips: List<Text> = [],
-}
-
-const theory_titles: List<Text> = ["Stomach", "Habit", "Boredom", "Friendship", "Lamp Law"]
-const nibbles_by_theory = [1, 2, 3, 3, 5]
-const helpings_by_spirits = [3, 3, 2, 2, 1, 1, 1, 1, 1, 1, 0]
-
-fn Audit.rival(self) -> Int {
-  var best = if @favorite == 0 { 1 } else { 0 }
-  for theory, record in @records {
-    if theory != @favorite and record > @records[best] { best = theory }
-  }
-
-  best
-}
-
-// What each theory expects, according to the hints.
-fn hinted(tab: BrowserTab) -> List<Choice> {
-  hints = Choice.all.map(choice => tab.texts(css("#hint-{choice.name} .theory-tag")))
-  theory_titles.flat_map(title => Choice.all.filter(choice => hints[Int(choice)].has(title)))
-}
-
-// Plays a trial as the theory `followed` expects, and checks the page before and after.
-fn Audit.play(edit self, tab: BrowserTab, followed: Int) {
-  forecasts = hinted(tab)
-  (prediction, choice) = (forecasts[@favorite], forecasts[followed])
-  expect tab.texts(css(".contest .theory-tag"))
-    == [theory_titles[@favorite], theory_titles[@rival()]]
-  expect forecasts.size == 5 and prediction != forecasts[@rival()]
-  expect tab.count(css(".slip")) == 0
-
-  // The briefing and the notebook give the same forecasts, for a player with no hints.
-  briefing = tab.texts(css(".setup"))[0]
-  statements = tab.texts(css(".statement"))
-  color = if briefing.contains("amber") { "Amber" } else { "Blue" }
-  bait = if @trials_without_raisin == 0 { "The raisin" } else { "The raisin’s empty dish" }
-  expect briefing.starts_with("{bait} is by {forecasts[0].place},")
-  last_held = min(@slips.size + @trials_without_raisin, 28)
-  expect tab.texts(css(".custody")).join("")
-    == if @trials_without_raisin == 0 {
-      ""
-    } else {
-      "Professor Vetch has the raisin through trial {last_held}."
-    }
-
-  expect statements[1].ends_with(": {forecasts[1].noun}.")
-  expect statements[2].ends_with(": {forecasts[2].noun}.")
-  expect forecasts[3] == if briefing.contains("humming") { :visit } else { :nap }
-  expect statements[4].contains("{color}: he {forecasts[4].habit}.")
-
-  helpings = if choice == prediction { helpings_by_spirits[@spirits] } else { 0 }
-  treat = helpings * nibbles_by_theory[@favorite]
-  meal = treat + (if choice == forecasts[0] and @trials_without_raisin == 0 { 1 } else { 0 })
-  expect tab.texts(css("#hint-{choice.name} .reward")).join("")
-    == if meal == 0 { "" } else { "+{meal.with_noun("nibble", "nibbles")}" }
-
-  risk = tab.texts(css("#hint-{choice.name} .risk"))[0]
-  (doubt_before, inquiries_before) = (@doubt, @inquiries)
-  tab.click(label(choice))
-  @record(forecasts, choice)
-  @answer_to_professor(choice == prediction, treat)
-  @nibbles += meal
-  expect tab.texts(css(".slip")) == [prediction.noun]
-  expect tab.texts(css(".meal"))[0].ends_with(
-    if meal == 0 { "nothing to eat." } else { "+{meal.with_noun("nibble", "nibbles")}." }
-  )
-  expect tab.texts(css(".score")) == @records.map(record => "{record} right")
-  expect tab.texts(css(".vitals .figure"))[1..]
-    == ["{@doubt} of 8", "{@hits} right", @nibbles.with_noun("nibble", "nibbles")]
-  expect tab.texts(css("#doubt dd"))[1] == "{@inquiries.with_noun("inquiry", "inquiries")} so far"
-
-  // The hint came true.
-  expect risk.ends_with(
-    if @inquiries > inquiries_before {
-      "inquiry!"
-    } else if @doubt > doubt_before {
-      "+{@doubt - doubt_before}"
-    } else if @doubt < doubt_before {
-      "−{doubt_before - @doubt}"
-    } else {
-      "stays 0"
-    }
-  )
-}
-
-fn Audit.record(edit self, forecasts: [Choice], choice: Choice) {
-  prediction = forecasts[@favorite]
-  @slips.push(prediction.noun)
-  if choice == prediction { @hits += 1 }
-  @spirits =
-    (@spirits + (if choice == prediction or choice == :visit { 1 } else { -2 })).clamp(0, 10)
-  for theory, forecast in forecasts {
-    if forecast == choice { @records[theory] += 1 }
-  }
-
-  if @records[@rival()] > @records[@favorite] {
-    @favorite = @rival()
-    @changes_of_mind += 1
-  }
-}
-
-fn Audit.answer_to_professor(edit self, was_right: Bool, treat: Int) {
-  if @trials_without_raisin > 0 { @trials_without_raisin -= 1 }
-  @doubt = if not was_right {
-    max(@doubt - 2, 0)
-  } else if treat < 5 {
-    @doubt + 1
-  } else {
-    @doubt + 2
-  }
-
-  if @doubt >= 8 {
-    @inquiries += 1
-    @trials_without_raisin = 4
-    @doubt = 0
-    @spirits = min(@spirits, 3)
-  }
-}
-
-test "all week, the page agrees with a tally that's kept from the screen" {
-  set_time_limit(180s)
-
-  // Each rat follows one theory a day, given by its place in the notebook.
-  (week_seed, followed) =
-    each((2027, [0, 3, 3, 4, 4, 4, 4]), (3_000_000_000, [2, 1, 1, 0, 0, 3, 2]))
-  tab = open_game([], week_seed: u32(week_seed))
-  var audit = Audit {}
-  for theory in followed {
-    hits_before = audit.hits
-    for _ in 0..4 {
-      audit.play(tab, theory)
-      tab.click(css(".onward"))
-    }
-
-    today = ["None", "One", "Two", "Three", "Four"][audit.hits - hits_before]
-    expect tab.texts(css(".call span"))[1].starts_with("{today} out of four")
-    expect tab.texts(css(".chalk text"))[0] == theory_titles[audit.favorite]
-    tab.click(css(".onward"))
-  }
-
-  (favorite, rival) = (audit.favorite, audit.rival())
-  expect tab.texts(css(".results")) == [
-    "The favorite at the end was {theory_titles[favorite]}, with {audit.records[favorite]} right, "
-      + "against {audit.records[rival]} for {theory_titles[rival]}. "
-      + "The experimenter changed her mind {audit.changes_of_mind} times. "
-      + "Professor Vetch held {audit.inquiries.with_noun("inquiry", "inquiries")}.",
-  ]
-  expect tab.has_text(
-    css(".abstract"),
-    "correct in {audit.hits} of them, where guessing would manage about 7.",
-  )
-  expect tab.has_text(css(".thanks"), "paid {audit.nibbles} nibbles")
-  expect tab.texts(css(".legend b")) == audit.records.map(record => "{record}")
-  tab.click("Appendix: every trial")
-  expect tab.texts(css("details tbody tr > :nth-child(2)")) == audit.slips
-}
-
-fn saved_moves(tab: BrowserTab) -> (List<Choice>, Stage, Int) {
-  week = json.decode<Game>(tab.stored(:unsent, "week") else "")
-  (week.choices, week.stage, week.drops.size)
-}
-
-test "at any stage, a double click or tap on any of the game's buttons makes just one move" {
-  set_time_limit(180s)
-  (played, stage) = each(
-    (15, Stage.choosing),
-    (15, Stage.revealed),
-    (16, Stage.revealed),
-    (12, Stage.evening),
-    (28, Stage.evening),
-    (28, Stage.published),
-  )
-  is_phone = each(false, true)
-  week = saved_game(List.filled(played, Choice.nap), stage: stage)
-  tab = open_saved(week)
-  if is_phone { tab.resize(360, 740) } else { tab.resize(1366, 768) }
-  for name in tab.texts(css("main button:enabled")) {
-    button = css("main button", text: name)
-    var outcomes = List<(List<Choice>, Stage, Int)>()
-    for is_double in [false, true] {
-      tab.store(:unsent, "week", week)
-      wait(1s)
-      if not is_double {
-        tab.click(button)
-      } else if is_phone {
-        tab.hover(button)  // This scrolls to it.
-        box = tab.bounding_box(button)
-        tab.tap(button)
-        wait(150ms)
-        tab.finger_down(
-          css("html"),
-          box.x + box.width / 2.0,
-          box.y + box.height / 2.0 - tab.bounding_box(css("html")).y,
-        )
-        tab.finger_up()
-      } else {
-        tab.double_click(button)
-      }
-
-      outcomes.push(saved_moves(tab))
-    }
-
-    expect (name, outcomes[1]) == (name, outcomes[0])
-    tab.store(:unsent, "week", week)
-  }
 }

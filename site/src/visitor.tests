@@ -96,6 +96,10 @@ pub fn raisin_place(tab: BrowserTab) -> Choice {
   Choice.from_name(place) else panic("the raisin's dish isn't in the box")
 }
 
+pub fn doubt_and_nest(tab: BrowserTab) -> List<Text> {
+  tab.texts(css("#doubt .figure")) + tab.texts(css(".nest li"))
+}
+
 pub fn warns(tab: BrowserTab) -> Bool {
   tab.count(role(:alert), showing: "Your changes couldn't be saved on this device.") == 1
 }

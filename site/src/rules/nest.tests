@@ -55,7 +55,7 @@ test "a save that drops a keepsake twice, or ahead of time, is refused" {
 
 type Move = oblige | pick(Choice) | drop
 
-// The model keeps the professor's books from the ticket's words, one move at a time.
+// The tally follows README.md's rules one move at a time, with its own copies of their numbers.
 test "any week of choices and drops agrees with a running tally" (
   seed: u32,
   first: Move,

@@ -37,7 +37,10 @@ test "a rat that also minds the professor gets any theory published" (seed: u32,
   expect wary_game(seed, plan => plan.forecast(theory)).paper().finding() == :law(theory)
 }
 
-test "the ticket's weeks end as it says, whatever the seed" (seed: u32, astray: u8) {
+test "a raisin chaser's misses and drops decide her verdict, whatever the seed" (
+  seed: u32,
+  astray: u8,
+) {
   for (script, hits, inquiries, verdict) in [
     ("r".repeat(28), 28, 3, Verdict.retracted),
     (road_to_fame, 23, 0, Verdict.famous),

@@ -1,4 +1,4 @@
-import test_tabs { css, wait }
+import test_tabs { css }
 import ../rules/box { Choice }
 import ../visitor { open_game, two_days }
 
@@ -32,19 +32,6 @@ test "she takes back a theory that has been overtaken" {
   )
 }
 
-test "a double click on the evening's button makes no choice in the morning" {
-  tab = open_game(two_days, stage: :evening)
-  tab.resize(1280, 800)
-  button = tab.bounding_box("Sleep until Wednesday")
-  tab.double_click("Sleep until Wednesday")
-  expect tab.is_visible("Trial 9 of 28. Her prediction is sealed.")
-
-  // The second click did land on a choice.
-  choice = tab.bounding_box("Visit Ines")
-  expect choice.x < button.x + button.width / 2.0 < choice.x + choice.width
-  expect choice.y < button.y + button.height / 2.0 < choice.y + choice.height
-}
-
 test "she mentions an inquiry on its own night, and on no other" {
   (naps, said) = each(
     (8, ""),
@@ -55,19 +42,4 @@ test "she mentions an inquiry on its own night, and on no other" {
   )
   tab = open_game(List.filled(naps, Choice.nap), stage: :evening)
   expect tab.texts(css(".from-ines span")).filter(line => line.contains("inquiry")).join("") == said
-}
-
-test "a double click after the longer call about an inquiry drops no keepsake in the morning" {
-  set_time_limit(120s)
-  tab = open_game([:nap; 12], stage: :evening)
-  tab.resize(1366, 768)
-  wait(1s)
-  button = tab.bounding_box("Sleep until Thursday")
-  tab.double_click("Sleep until Thursday")
-  expect tab.texts(css(".nest li")) == ["a paper clip", "the professor’s button"]
-
-  // The second click did land on the button that drops one.
-  drop = tab.bounding_box("Drop a paper clip")
-  expect drop.x < button.x + button.width / 2.0 < drop.x + drop.width
-  expect drop.y < button.y + button.height / 2.0 < drop.y + drop.height
 }

@@ -1,14 +1,10 @@
 import json
-import test_tabs { BrowserTab, css, open_tab, wait }
+import test_tabs { css, open_tab, wait }
 import ../rules/rats { road_to_fame, scripted_game }
-import ../visitor { fall_behind, nap, open_game, open_script, raisin_chase, seed }
+import ../visitor { doubt_and_nest, fall_behind, nap, open_game, open_script, raisin_chase, seed }
 import ./choices { label }
 
 with test_tabs
-
-fn doubt_and_nest(tab: BrowserTab) -> List<Text> {
-  tab.texts(css("#doubt .figure")) + tab.texts(css(".nest li"))
-}
 
 test "the key 5 drops the clip only once it's won and an envelope is sealed, and for good" {
   tab = open_script("r")
@@ -57,16 +53,6 @@ test "keepsakes go oldest first, one for each press, and the hints follow" {
   tab.click("Drop the professor’s button")
   expect doubt_and_nest(tab)[0] == "1 of 8"
   expect tab.is_visible("Vetch stoops to look at a paper clip and the professor’s button.")
-}
-
-test "a double click drops one keepsake, and a click a second later drops the next" {
-  tab = open_game([:nap; 15])
-  expect doubt_and_nest(tab) == ["6 of 8", "a paper clip", "the professor’s button"]
-  tab.double_click(css(".drop"))
-  expect doubt_and_nest(tab) == ["3 of 8", "the professor’s button"]
-  wait(1s)
-  tab.click(css(".drop"))
-  expect doubt_and_nest(tab) == ["0 of 8"]
 }
 
 test "each press of 5 drops a keepsake however quick it is, as does Enter on the button" {

@@ -1,8 +1,31 @@
-import test_tabs { BrowserTab, css }
+import test_tabs { BrowserTab, css, open_tab }
 import ../visitor { move_on, open_game, two_days }
 import ./choices { label }
 
 with test_tabs
+
+test "the rat runs to what was chosen, and back for the next trial" {
+  tab = open_tab("/")
+  tab.click("Press the lever")
+  expect tab.count(css(".at-lever")) == 1 and tab.count(css(".lever.pressed")) == 1
+  tab.click("Next trial")
+  expect tab.count(css(".at-start")) == 1 and tab.count(css(".lever.pressed")) == 0
+}
+
+test "her face, her words and her chalkboard follow the trials" {
+  tab = open_tab("/")
+  expect tab.texts(css(".chalk text")) == ["Stomach", "raisin ⇒ rat", "no data yet!"]
+  expect tab.attribute(css(".ines"), "data-mood") == "hopeful"
+  tab.click("Take a nap")
+  expect tab.texts(css(".chalk text")) == ["Habit", "next = last", "Ines 0, Rat 1"]
+  expect tab.attribute(css(".ines"), "data-mood") == "worried"
+  expect tab.has_text(css(".remark"), "You have a routine!")
+
+  // She rebuilds the box between trials.
+  expect tab.count(css(".decor.theory-stomach")) == 1
+  tab.click("Next trial")
+  expect tab.count(css(".decor.theory-habit")) == 1
+}
 
 // This gives where the raisin is, the lamp's color, and whether she's humming.
 fn drawn_setup(tab: BrowserTab) -> Text {
