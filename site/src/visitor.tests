@@ -1,6 +1,6 @@
 // Helpers for the page tests.
 import json
-import test_tabs { BrowserTab, css, open_blank_tab, open_tab, role }
+import test_tabs { BrowserTab, css, open_tab, role }
 import ./rules/box { Choice }
 import ./rules/game { Game, Stage }
 import ./rules/rats { choices_in, play_trial, scripted_game, study_of }
@@ -40,29 +40,6 @@ pub fn open_saved(saved: Str) -> BrowserTab {
 // Another tab saves this game while this one is frozen, so this one doesn't hear of it.
 pub fn fall_behind(tab: BrowserTab, newer: Str) {
   tab.store(:unsent, "week", newer, is_heard: false)
-}
-
-// Opens the page for the first time, in a browser where earlier versions saved these in :unsent.
-pub fn open_upgraded(saved: [(Text, Text)]) -> BrowserTab {
-  tab = open_blank_tab()
-  upgrade(tab, saved)
-  tab
-}
-
-pub fn upgrade(tab: BrowserTab, saved: [(Text, Text)]) {
-  tab.visit("/")
-  for key in tab.stored_keys(:unsent) { tab.store(:unsent, key, none, is_heard: false) }
-  for (key, text) in saved { tab.store(:unsent, key, text, is_heard: false) }
-  tab.reload()
-}
-
-pub type Version = before_professor | before_raisin_rule
-
-// A week under `seed`, as an earlier version saved it.
-pub fn older_week(version: Version, choices: [Choice], stage: Stage = :choosing) -> Text {
-  names = choices.map(choice => "\"{choice.name}\"").join(",")
-  drops = if version == :before_professor { "" } else { `,"drops":[]` }
-  "\{\"seed\":{seed},\"choices\":[{names}],\"stage\":\"{stage.name}\"{drops}}"
 }
 
 pub fn move_on(tab: BrowserTab) {

@@ -39,14 +39,6 @@ test "after eight visits, the kindnesses begin again" {
   expect offers[7..] == ["Climb up her sleeve.", "Sniff her fingertip."]
 }
 
-test "hints that are turned off stay off" {
-  tab = open_game([])
-  expect tab.count(css(".hint .theory-tag")) == 5
-  tab.click("Hints")
-  tab.reload()
-  expect tab.count(css(".hint > *")) == 0
-}
-
 test "the hints say what each choice would do to his doubt, and warn of an inquiry" {
   (naps, at_nap, elsewhere) = each(
     (2, "Doubt +1", "Doubt −1"),

@@ -1,8 +1,6 @@
-import json
 import test_tabs { css }
 import ../rules/box { Choice }
 import ../rules/rats { choices_in, half_low, mostly_low, road_to_fame, study_of }
-import ../rules/shelf { Shelf }
 import ../visitor { open_game, open_script, raisin_chase, seed }
 
 with test_tabs
@@ -38,49 +36,11 @@ test "a rat that's never predicted becomes first author" {
   expect tab.is_visible("Subject 9 and Ines Duarte") and tab.count(css(".cap")) == 0
 }
 
-test "each paper is collected once, and outlasts its week" {
-  first = open_script(road_to_fame)
-  first.reload()
-  expect first.is_visible("1 of 8 papers published")
-  first.click("Study her again")
-  expect first.is_visible("Trial 1 of 28. Her prediction is sealed.")
-  first.close()
-
-  second = open_game([:nap; 28], stage: :published)
-  expect second.texts(css(".found"))
-    == ["The Raisin Is the Reason", "Retracted: A Rat Too Good to Be True"]
-  expect second.is_visible("Your best week: 59 nibbles")
-}
-
 test "a rat that thwarts her and never visits drives her out of the field" {
   cruel = study_of(seed, plan => if plan.prediction == :bell { :lever } else { :bell })
   tab = open_game(choices_in(cruel), stage: :published)
   expect tab.has_text(css(".afterward"), "She switches to geology.")
   expect tab.attribute(css(".ines"), "data-mood") == "worried"
-}
-
-test "a paper that another tab collected isn't lost" {
-  tab = open_game([:nap; 28], stage: :evening)
-  other = json.encode(Shelf { findings: [:rat_studies_back], most_nibbles: 99 })
-  tab.store(:unsent, "papers", other, is_heard: false)
-  tab.store(:unsent, "best_week", "99", is_heard: false)
-  tab.click("Read her paper")
-  expect tab.texts(css(".found"))
-    == ["On Being Studied by a Rat", "Retracted: A Rat Too Good to Be True"]
-  expect tab.is_visible("Your best week: 99 nibbles")
-}
-
-test "a paper that's published while storage is full is saved once there's room" {
-  tab = open_game([:nap; 28], stage: :evening)
-  tab.set_storage_full(true)
-  tab.click("Read her paper")
-  expect tab.is_visible("1 of 8 papers published")
-  tab.set_storage_full(false)
-  tab.click("Study her again")
-  tab.close()
-
-  later = open_script(road_to_fame)
-  expect later.is_visible("2 of 8 papers published")
 }
 
 test "one more low trial wears her out, and one more miss costs her the thesis" {

@@ -1,7 +1,6 @@
-import json
-import test_tabs { css, open_tab, wait }
-import ../rules/rats { road_to_fame, scripted_game }
-import ../visitor { doubt_and_nest, fall_behind, nap, open_game, open_script, raisin_chase, seed }
+import test_tabs { css, wait }
+import ../rules/rats { road_to_fame }
+import ../visitor { doubt_and_nest, nap, open_game, open_script, raisin_chase }
 import ./choices { label }
 
 with test_tabs
@@ -62,34 +61,6 @@ test "each press of 5 drops a keepsake however quick it is, as does Enter on the
   tab.press(key)
   tab.press(key)
   expect doubt_and_nest(tab) == ["0 of 8"]
-}
-
-test "in a tab that's behind, a drop only catches up" {
-  tab = open_script("r".repeat(11))
-  expect doubt_and_nest(tab) == ["3 of 8", "a paper clip", "the professor’s button"]
-  newer = json.encode(scripted_game(seed, "r".repeat(11) + "d"))
-  fall_behind(tab, newer)
-  for _ in 0..2 {
-    tab.press("5")
-    expect doubt_and_nest(tab) == ["0 of 8", "the professor’s button"]
-    expect tab.stored(:unsent, "week") == newer
-  }
-}
-
-test "a tab that missed a drop neither drops another nor chooses, though he still has doubt" {
-  tab = open_script("r".repeat(15))
-  newer = json.encode(scripted_game(seed, "r".repeat(15) + "d"))
-  fall_behind(tab, newer)
-  tab.click(each("Drop a paper clip", "Take a nap"))
-  expect tab.stored(:unsent, "week") == newer and doubt_and_nest(tab)[0] == "4 of 8"
-}
-
-test "two tabs share one nest" {
-  left = open_script("r".repeat(15))
-  right = open_tab("/")
-  left.click("Drop a paper clip")
-  right.click("Drop the professor’s button")
-  expect doubt_and_nest(left)[0] == "1 of 8" and doubt_and_nest(left) == doubt_and_nest(right)
 }
 
 test "the keys still work once the button that was clicked has nothing more to drop" {

@@ -1,10 +1,61 @@
+// What the page does when storage refuses a save. history.tests tries generated mixes of the same.
 import test_tabs { css, open_blank_tab, open_tab, wait }
-import ./rules/rats { mostly_low }
+import ./rules/rats { mostly_low, road_to_fame }
 import ./visitor {
   fall_behind, move_on, nap, open_game, open_script, saved_game, thwart_her_all_week, warns,
 }
 
 with test_tabs
+
+test "if storage is full, a choice still stands and the week goes on" {
+  tab = open_game([:nap])
+  tab.set_storage_full(true)
+  tab.click("Ring the bell")
+  expect tab.is_visible("She wrote “Nap”. You chose “Bell”.")
+  tab.click("Next trial")
+  expect tab.is_visible("Trial 3 of 28. Her prediction is sealed.")
+}
+
+test "if storage is full, a drop still stands, and the next move with room saves it" {
+  tab = open_game([:nap; 5])
+  tab.set_storage_full(true)
+  tab.click("Drop a paper clip")
+  tab.press("5")
+  tab.set_storage_full(false)
+  tab.click("Take a nap")
+  tab.reload()
+  expect tab.texts(css("#doubt .figure")) == ["2 of 8"] and tab.count(css(".nest li")) == 0
+}
+
+test "whenever storage was full, the next move with room saves the week and the collection" {
+  set_time_limit(180s)
+  moves = ["End the day", "Read her paper", "Study her again", "Ring the bell", "Next trial"]
+  first_refused = each(0..4)
+  last_refused = each(first_refused..4)
+  tab = open_game([:nap; 28], stage: :revealed)
+  for i, move in moves[..=last_refused + 1] {
+    tab.set_storage_full(first_refused <= i <= last_refused)
+    tab.click(move)
+  }
+
+  shown = tab.texts(css("main"))
+  tab.reload()
+  expect tab.texts(css("main")) == shown
+  expect tab.stored(:unsent, "papers") == `{"findings":["retraction"],"most_nibbles":59}`
+}
+
+test "a paper that's published while storage is full is saved once there's room" {
+  tab = open_game([:nap; 28], stage: :evening)
+  tab.set_storage_full(true)
+  tab.click("Read her paper")
+  expect tab.is_visible("1 of 8 papers published")
+  tab.set_storage_full(false)
+  tab.click("Study her again")
+  tab.close()
+
+  later = open_script(road_to_fame)
+  expect later.is_visible("2 of 8 papers published")
+}
 
 test "a tab with an unsaved nap joins the week in which another rang the bell, and saves again" {
   set_time_limit(120s)
