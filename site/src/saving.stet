@@ -1,4 +1,4 @@
-// What the page does when storage has no room for a save.
+// How the page saves a value, and what it does when storage has no room for it.
 import json { Json }
 import storage
 import widgets/toasts
@@ -7,7 +7,6 @@ import widgets/toasts
 var changes = 0
 var unsaved_keys = Set<Text>()
 
-// Stet's own notice stays away once it's dismissed, so the slots turn it off.
 task warn {
   run while not @unsaved_keys.is_empty()
 
@@ -24,25 +23,32 @@ task warn {
   }
 }
 
-// A slot whose save was refused keeps its value, but stops following the other tabs, and once one
-// of them has saved, its `change` never saves again. So each slot is changed through one of these.
+// One saved value, in :unsent, which is the only area of storage that outlasts a browser's crash.
 //
-// `key` is the slot's key in :unsent. `settle` gives what to go on with, from the unsaved value,
-// the saved one and the `earlier` ones.
+// A bare slot whose save was refused keeps its value, but stops following the other tabs, and once
+// one of them has saved, its `change` never saves again. This goes on with what `settle` makes of
+// the unsaved value and the saved one.
+//
+// `on.before_change` is sent the value that each change starts from.
 pub helper kept<T: Json + Copy + Owned + Equal>(
   key: Str,
-  slot: storage.slot<T>,
-  settle: fn(T, T, [T?]) -> T,
+  default: T,
+  settle: fn(T, T) -> T,
+  on.before_change: T,
 ) {
-  // What was saved before the first refusal, if anything, and each value that has followed it here.
-  var earlier: List<T?> = []
-
+  // Stet's own notice stays away once it's dismissed, so `warn` takes its place.
+  live slot = storage.slot(key, default, area: :unsent, shows_notice: false)
   live other_tabs = storage.watch(key, on.outside_change: give_way())
 
-  task report {
-    restart on slot.has_failed
+  pub live value = @slot.value
+  pub live is_default = @slot.found is none
+  pub live is_damaged = @slot.is_unreadable
+  pub live was_refused = @slot.has_failed
 
-    if slot.has_failed { @unsaved_keys.add(key) } else { @unsaved_keys.swap_remove(key) }
+  task report {
+    restart on @was_refused
+
+    if @was_refused { @unsaved_keys.add(key) } else { @unsaved_keys.swap_remove(key) }
   }
 
   // Each later change tries again, and so does closing the tab.
@@ -57,30 +63,36 @@ pub helper kept<T: Json + Copy + Owned + Equal>(
 
   pub fn change<R: Owned>(make_change: pure fn(edit T) -> R) -> R {
     @changes += 1
-    if not slot.has_failed {
-      @earlier = [stored(), slot.value]
-      return slot.change(make_change)
+    if not @was_refused {
+      on.before_change(@value)
+      return @slot.change(make_change)
     }
 
-    var value = settled()
-    @earlier.push(value)
-    answer = make_change(edit value)
-    slot.set(value)
+    var changed = settled()
+    on.before_change(changed)
+    answer = make_change(edit changed)
+    @slot.set(changed)
     answer
   }
 
-  pub fn try_again() {
-    if slot.has_failed { slot.set(settled()) }
+  // This saves the default, unless another tab has saved a value first.
+  pub fn save_now() {
+    change(_ => {})
   }
+
+  pub fn try_again() {
+    if @was_refused { @slot.set(settled()) }
+  }
+
+  // What storage has at this moment, if it can be read.
+  pub fn stored() -> T? { json.try_decode<T>(try Storage.get(:unsent, key)) }
 
   // This saves nothing new, so a tab that's in the background never moves the one that's in use.
   fn give_way() {
-    if slot.has_failed and stored() == some(settled()) { try_again() }
+    if @was_refused and stored() == some(settled()) { try_again() }
   }
 
   fn settled() -> T {
-    if stored() is some(saved) { settle(slot.value, saved, @earlier) } else { slot.value }
+    if stored() is some(saved) { settle(@value, saved) } else { @value }
   }
-
-  fn stored() -> T? { json.try_decode<T>(try Storage.get(:unsent, key)) }
 }

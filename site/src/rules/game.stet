@@ -133,23 +133,31 @@ pub fn Game.abandon_from(edit self, seen: Game, seed: u32) {
   if self == seen { self = Game(seed) }
 }
 
-// The game that a tab goes on with, if there was no room to save `self`. `earlier` has what was
-// saved before that, or none if nothing was, and each game that the tab has shown since.
-pub fn Game.settle(self, saved: Game, earlier: [Game?]) -> Game {
+// What a tab whose saves are being refused remembers of how it got there.
+pub data TabMemory {
+  // Whether any week was saved at the time of the first refusal.
+  had_saved_week: Bool,
+  // That week, and each game that the tab has made a move from since.
+  games: List<Game>,
+}
+
+// The game that a tab goes on with, if there was no room to save `self`.
+pub fn Game.settle(self, saved: Game, memory: TabMemory) -> Game {
   claim result == self or result == saved
 
   // No saved trial is replaced unless this tab has shown it too.
-  claim if result != saved { saved.choices.is_empty() or earlier.has(saved) }
+  claim if result != saved { saved.choices.is_empty() or memory.games.has(saved) }
 
   // No unsaved move is lost unless the saved week disagrees with it or has gone further.
-  claim if earlier.has(saved) { result == self }
+  claim if memory.games.has(saved) { result == self }
 
   // Once a week has been saved, starting another is a move like any other.
-  claim if not earlier.has(saved) and not earlier.has(none) { result == saved }
+  claim if not memory.games.has(saved) and memory.had_saved_week { result == saved }
 
   // A tab that finds no week saves one as it opens, which isn't a move.
-  is_only_opened = earlier.has(none) and saved.choices.is_empty() and not @choices.is_empty()
-  if earlier.has(copy saved) or is_only_opened { self } else { saved }
+  is_only_opened =
+    not memory.had_saved_week and saved.choices.is_empty() and not @choices.is_empty()
+  if memory.games.has(saved) or is_only_opened { self } else { saved }
 }
 
 pub fn Game.is_under_way(self) -> Bool { @stage != :published and not @choices.is_empty() }
