@@ -3,6 +3,7 @@
 import storage
 import ./earlier_versions
 import ./play
+import ./rules/best_week { BestWeek }
 import ./rules/diary { nibbles_in }
 import ./rules/shelf { Shelf }
 import ./saving
@@ -16,21 +17,19 @@ live shelf = saving.kept(
   (unsaved, saved) => saved.merged(unsaved),
 )
 
-// An earlier version shelves any finished week that it sees, with the nibbles that its own rules
-// give. So the shelf's best week is taken just once, and kept under a key that those don't know.
-live best =
-  saving.kept<Int?>(best_week_key, none, (unsaved, saved) => max(unsaved else 0, saved else 0))
+live best = saving.kept<BestWeek>(best_week_key, none, best_week.merged)
 
 pub live findings = @shelf.value.findings
-pub live most_nibbles = @best.value else @shelf.value.most_nibbles
+pub live most_nibbles = best_week.shown(@best.value, @shelf.value)
 
-task carry_over_best {
+task copy_legacy_best {
   run while @best.value is none
 
   // What a crash took from the shelf comes back a moment after the page opens.
   opened_on = play.current
   await race(() => await sleep(2s), () => await until play.current != opened_on)
-  copy_old_best()
+  shelved = @shelf.value
+  @best.change(it => it = best_week.copied(it, shelved))
 }
 
 task shelve {
@@ -38,7 +37,8 @@ task shelve {
 
   if play.current.stage == :published {
     (finding, nibbles) = (play.current.paper().finding(), nibbles_in(play.entries))
-    raise_best(nibbles)
+    shelved = @shelf.value
+    @best.change(it => it = best_week.raised(it, shelved, nibbles))
     @shelf.change(it => it.add(finding, nibbles))
   } else {
     // Another tab's move shows that there's room, and may have replaced an unsaved paper's week.
@@ -47,17 +47,9 @@ task shelve {
   }
 }
 
-// No week has fewer than 0 nibbles, so this saves the shelf's number as it is.
-fn copy_old_best() { raise_best(0) }
-
-fn raise_best(nibbles: Int) {
-  on_shelf = @shelf.value.most_nibbles
-  @best.change(it => it = max(it else on_shelf, nibbles))
-}
-
 // This never runs. `stet check` refuses to let a key change, but only knows the keys that go
 // straight to storage.slot, and these two go through saving.kept.
 helper checked_keys() {
   live shelf_slot = storage.slot(shelf_key, Shelf {})
-  live best_week_slot = storage.slot<Int?>(best_week_key, none)
+  live best_week_slot = storage.slot<BestWeek>(best_week_key, none)
 }

@@ -130,7 +130,7 @@ test "a tab that missed a drop neither drops another nor chooses, though he stil
 
 test "a paper that another tab collected isn't lost" {
   tab = open_game([:nap; 28], stage: :evening)
-  other = json.encode(Shelf { findings: [:rat_studies_back], most_nibbles: 99 })
+  other = json.encode(Shelf { findings: [:rat_studies_back], legacy_best: 99 })
   tab.store(:unsent, "papers", other, is_heard: false)
   tab.store(:unsent, "best_week", "99", is_heard: false)
   tab.click("Read her paper")
