@@ -23,23 +23,23 @@ pub data Entry {
 pub fn Entry.mood(self) -> Mood { mood_at(@spirits) }
 pub fn Entry.changed_her_mind(self) -> Bool { @favorite != @trial.plan.favorite }
 
-// The first `older_trials` were played before he took raisins, and are fed as they were then.
-pub fn diary_of(week: Study, drops: [Drop], older_trials: Size = 0) -> List<Entry> {
+// The trials before `raisin_rule_start` were played before he took raisins, and keep theirs.
+pub fn diary_of(week: Study, drops: [Drop], raisin_rule_start: Size = 0) -> List<Entry> {
   claim result.map(entry => entry.trial) == week.trials
-  claim every i in 0..result.size { is_true_to(week, drops, older_trials, result, i) }
+  claim every i in 0..result.size { is_true_to(week, drops, raisin_rule_start, result, i) }
 
   // No raisin is eaten in the four trials after an inquiry, and no other trial goes without.
   claim every i in 0..result.size {
     result[i].meal.has_raisin
       == (result[i].trial.choice == result[i].trial.plan.setup.raisin
-        and (i < older_trials or not follows_inquiry(result, i)))
+        and (i < raisin_rule_start or not follows_inquiry(result, i)))
   }
 
   var entries = List<Entry>(), spirits: Spirits = first_spirits
   for i, trial in week.trials {
     invariant entries.size == i and spirits == (entries.last()?.spirits else 5)
 
-    is_raisin_held = i >= older_trials and held_through(entries) is not none
+    is_raisin_held = i >= raisin_rule_start and held_through(entries) is not none
     meal = meal_for(trial, mood_at(spirits), is_raisin_held)
     reached = doubt_reached(doubt_after(entries, drops), trial, meal)
     has_inquiry = brings_inquiry(reached)
@@ -76,7 +76,7 @@ pub fn doubt_after(entries: [Entry], drops: [Drop]) -> Doubt {
 spec fn is_true_to(
   week: Study,
   drops: [Drop],
-  older_trials: Size,
+  raisin_rule_start: Size,
   entries: [Entry],
   index: Int,
 ) -> Bool {
@@ -90,7 +90,7 @@ spec fn is_true_to(
   usual = spirits_after(before, entry.trial)
   next = if index + 1 < week.trials.size { week.trials[index + 1].plan } else { week.sealed }
   entry.number == index + 1
-    and entry.is_raisin_held == (index >= older_trials and follows_inquiry(entries, index))
+    and entry.is_raisin_held == (index >= raisin_rule_start and follows_inquiry(entries, index))
     and entry.meal == meal_for(entry.trial, mood_at(before), entry.is_raisin_held)
     and entry.has_inquiry == (reached >= 8)
     and entry.doubt == (if reached >= 8 { 0 } else { reached })
@@ -113,28 +113,34 @@ pub fn inquiries_in(entries: [Entry]) -> Size { entries.count(entry => entry.has
 // A drop rewrites nothing that has happened, so it can't undo an inquiry or a day that was won.
 pub proof fn drop_leaves_the_past_alone(
   week: Study,
-  older_trials: Size,
+  raisin_rule_start: Size,
   before: [Drop],
   after: [Drop],
   latest: Drop,
 ) {
   require after == before + [latest] and latest.before_trial > week.trials.size
-  claim diary_of(week, after, older_trials: older_trials)
-    == diary_of(week, before, older_trials: older_trials)
+  claim diary_of(week, after, raisin_rule_start: raisin_rule_start)
+    == diary_of(week, before, raisin_rule_start: raisin_rule_start)
 
-  same_entries(week, older_trials, before, after, week.trials.size)
+  same_entries(week, raisin_rule_start, before, after, week.trials.size)
 }
 
-proof fn same_entries(week: Study, older_trials: Size, one: [Drop], other: [Drop], count: Size) {
+proof fn same_entries(
+  week: Study,
+  raisin_rule_start: Size,
+  one: [Drop],
+  other: [Drop],
+  count: Size,
+) {
   require count <= week.trials.size
   require every i in 0..count {
     one.count(drop => drop.before_trial == i + 1) == other.count(drop => drop.before_trial == i + 1)
   }
 
-  claim diary_of(week, one, older_trials: older_trials)[..count]
-    == diary_of(week, other, older_trials: older_trials)[..count]
+  claim diary_of(week, one, raisin_rule_start: raisin_rule_start)[..count]
+    == diary_of(week, other, raisin_rule_start: raisin_rule_start)[..count]
 
-  if count > 0 { same_entries(week, older_trials, one, other, count - 1) }
+  if count > 0 { same_entries(week, raisin_rule_start, one, other, count - 1) }
 }
 
 // One more trial leaves the earlier entries as they were.
@@ -142,14 +148,16 @@ pub proof fn same_past(
   before: Study,
   after: Study,
   drops: [Drop],
-  older_trials: Size,
+  raisin_rule_start: Size,
   count: Size,
 ) {
   require count <= before.trials.size and after.trials.size == before.trials.size + 1
   require after.trials[..before.trials.size] == before.trials
   require after.trials[before.trials.size].plan == before.sealed
-  claim diary_of(after, drops, older_trials: older_trials)[..count]
-    == diary_of(before, drops, older_trials: older_trials)[..count]
+  claim diary_of(after, drops, raisin_rule_start: raisin_rule_start)[..count]
+    == diary_of(before, drops, raisin_rule_start: raisin_rule_start)[..count]
 
-  if count > 0 { same_past(before, after, drops, older_trials, count - 1) }
+  if count > 0 {
+    same_past(before, after, drops, raisin_rule_start, count - 1)
+  }
 }

@@ -14,11 +14,11 @@ pub type Game {
   pub readonly choices: List<Choice>,
   pub readonly stage: Stage,
   pub readonly drops: List<Drop> = [],
-  // How many of the choices, from the end, were made in a version where he takes the raisin. An
-  // earlier version's save has none, so its week keeps what the rat was told that it ate.
-  pub readonly newer_choices: Size = 0,
+  // This is how `raisin_rule_start` is saved, and all other code asks for that. It counts the last
+  // choices and not the first, so that a save from before he took raisins, which lacks it, has 0.
+  choices_under_raisin_rule: Size = 0,
 }
-  claim @newer_choices <= @choices.size
+  claim @choices_under_raisin_rule <= @choices.size
   claim @choices.size <= trial_count
   claim match @stage {
     :choosing => @choices.size < trial_count
@@ -32,14 +32,14 @@ pub type Game {
     1 <= drop.before_trial <= @choices.size + (if @stage == :choosing { 1 } else { 0 })
   }
 
-pub Game is Json
+pub Game is Json { choices_under_raisin_rule as "newer_choices" }
 
 pub fn Game.new(seed: u32) -> Game { Game { seed, choices: [], stage: :choosing } }
 
 // A choice counts only while the envelope is sealed.
 pub fn Game.choose(edit self, choice: Choice) {
   claim @seed == old @seed and @drops == old @drops and @stage != :choosing
-  claim @older_trials() == old @older_trials()
+  claim @raisin_rule_start() == old @raisin_rule_start()
   claim if old @stage == :choosing {
     @choices == old @choices + [choice]
   } else {
@@ -48,13 +48,13 @@ pub fn Game.choose(edit self, choice: Choice) {
 
   if @stage != :choosing { return }
   @choices.push(choice)
-  @newer_choices += 1
+  @choices_under_raisin_rule += 1
   @stage = :revealed
 }
 
 pub fn Game.move_on(edit self) {
   claim @seed == old @seed and @choices == old @choices and @drops == old @drops
-  claim @older_trials() == old @older_trials()
+  claim @raisin_rule_start() == old @raisin_rule_start()
 
   // Every fourth result leads to her call, and nothing leads back to one that has been read.
   claim if old @stage == :revealed and @choices.size % 4 == 0 {
@@ -76,7 +76,7 @@ pub fn Game.move_on(edit self) {
 // Returns whether the choice counted.
 pub fn Game.choose_from(edit self, seen: Game, choice: Choice) -> Bool {
   claim result == (old self == seen and seen.stage == :choosing)
-  claim @drops == old @drops and @older_trials() == old @older_trials()
+  claim @drops == old @drops and @raisin_rule_start() == old @raisin_rule_start()
 
   // A choice answers the trial that the player saw, or none at all.
   claim if result {
@@ -92,7 +92,7 @@ pub fn Game.choose_from(edit self, seen: Game, choice: Choice) -> Bool {
 
 pub fn Game.move_on_from(edit self, seen: Game) {
   claim @seed == old @seed and @choices == old @choices and @drops == old @drops
-  claim @older_trials() == old @older_trials()
+  claim @raisin_rule_start() == old @raisin_rule_start()
   claim (@stage != old @stage) == (old self == seen and seen.stage is :revealed | :evening)
 
   if self == seen { @move_on() }
@@ -101,7 +101,7 @@ pub fn Game.move_on_from(edit self, seen: Game) {
 pub fn Game.drop_from(edit self, seen: Game) {
   // All that her plans depend on is left alone.
   claim @seed == old @seed and @choices == old @choices and @stage == old @stage
-  claim @older_trials() == old @older_trials()
+  claim @raisin_rule_start() == old @raisin_rule_start()
 
   claim if old self == seen and seen.keepsake_to_drop() is some(keepsake) {
     @drops == seen.drops + [Drop { keepsake, before_trial: seen.choices.size + 1 }]
@@ -183,10 +183,13 @@ pub fn Game.study(self) -> Study {
   replay(@seed, @choices)
 }
 
-// How many trials were played in a version where he never took the raisin.
-pub fn Game.older_trials(self) -> Size { @choices.size - @newer_choices }
+// The index of the first trial that can go without the raisin. It's 0 unless the week began in a
+// version where he never took it, whose trials keep what the rat was told that it ate.
+pub fn Game.raisin_rule_start(self) -> Size { @choices.size - @choices_under_raisin_rule }
 
-pub fn Game.diary(self) -> List<Entry> { diary_of(@study(), @drops, older_trials: @older_trials()) }
+pub fn Game.diary(self) -> List<Entry> {
+  diary_of(@study(), @drops, raisin_rule_start: @raisin_rule_start())
+}
 
 // The keepsake that would be dropped now, if one can be.
 pub fn Game.keepsake_to_drop(self) -> Day? {

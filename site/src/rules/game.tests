@@ -29,9 +29,9 @@ test "a saved game whose stage doesn't fit its choices is refused" {
   expect json.try_decode<Game>(saved.replace("choosing", "revealed")) is none
 }
 
-test "a saved game that counts more newer choices than it has is refused" {
+test "a saved game that counts more choices under the raisin rule than it has is refused" {
   saved = `{"seed":7,"choices":["nap"],"stage":"revealed","newer_choices":1}`
-  expect json.try_decode<Game>(saved)?.older_trials() == some(0)
+  expect json.try_decode<Game>(saved)?.raisin_rule_start() == some(0)
   expect json.try_decode<Game>(saved.replace(":1", ":2")) is none
 }
 

@@ -24,7 +24,8 @@ pub data Situation {
 
 pub fn situation_in(current: Game) -> Situation {
   claim result.week == replay(current.seed, current.choices)
-  claim result.entries == diary_of(result.week, current.drops, older_trials: current.older_trials())
+  claim result.entries
+    == diary_of(result.week, current.drops, raisin_rule_start: current.raisin_rule_start())
   claim result.spirits == (result.entries.last()?.spirits else 5)
   claim result.doubt == doubt_after(result.entries, current.drops)
 
@@ -47,7 +48,7 @@ pub fn situation_in(current: Game) -> Situation {
   claim never panics
 
   week = current.study()
-  entries = diary_of(week, current.drops, older_trials: current.older_trials())
+  entries = diary_of(week, current.drops, raisin_rule_start: current.raisin_rule_start())
   spirits = entries.last()?.spirits else first_spirits
   doubt = doubt_after(entries, current.drops)
   outcome: Entry? = if current.stage == :choosing { none } else { entries.last() }
@@ -84,7 +85,7 @@ pub proof fn choice_opens_the_envelope_on_show(before: Game, after: Game, choice
 pub proof fn choice_gets_what_was_offered(before: Game, after: Game, choice: Choice) {
   require before.stage == :choosing and after.stage != :choosing
   require after.seed == before.seed and after.choices == before.choices + [choice]
-  require after.drops == before.drops and after.older_trials() == before.older_trials()
+  require after.drops == before.drops and after.raisin_rule_start() == before.raisin_rule_start()
 
   spec offered = situation_in(before).offer(choice)
   claim situation_in(after).outcome?.meal == some(offered)
@@ -94,7 +95,13 @@ pub proof fn choice_gets_what_was_offered(before: Game, after: Game, choice: Cho
 
   same_start(after.study(), before.study(), before.choices.size)
   envelope_is_never_swapped(after.seed, after.choices, before.choices.size)
-  same_past(before.study(), after.study(), before.drops, before.older_trials(), before.choices.size)
+  same_past(
+    before.study(),
+    after.study(),
+    before.drops,
+    before.raisin_rule_start(),
+    before.choices.size,
+  )
 }
 
 // Neither the professor nor a keepsake has any say in a setup, a prediction, a record or a count.
