@@ -32,8 +32,8 @@ pub live inquiries = inquiries_in(@entries)
 pub live nest = nest_of(@entries, @current.drops)
 pub live outcome = @on_show.outcome
 pub live plan = @on_show.plan
-pub live raisin_held_through = @on_show.raisin_held_through
-pub live is_raisin_held = @raisin_held_through is not none
+pub live custody = @on_show.custody
+pub live is_raisin_held = @custody.is_held()
 
 // Without this, a reload before the first choice would seal a different envelope.
 task save_first_game {

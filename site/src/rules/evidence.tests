@@ -48,3 +48,17 @@ test "an inquiry in the last trial without the raisin keeps it away for four mor
   expect inquiry_trials(entries) == [6, 10, 14, 18, 22, 26]
   expect held_trials(entries) == List.filled_by(22, i => 7 + i)
 }
+
+fn custody_by_result(entries: [Entry], numbers: [Int]) -> List<Custody> {
+  numbers.map(number => custody_in(entries[number - 1], entries[..number]))
+}
+
+test "each result says who had the raisin, and whether its inquiry takes it" {
+  napper = diary_of(replay(1, [:nap; 28]), [])
+  expect custody_by_result(napper, [8, 9, 10, 13, 14, 28])
+    == [:in_box, :taken(13), :held(13), :held(13), :in_box, :held(28)]
+
+  lamp_follower = diary_of(study_of(1, plan => plan.forecast(:lamp)), [])
+  expect custody_by_result(lamp_follower, [6, 10, 26])
+    == [:taken(10), :taken_again(14), :taken_again(28)]
+}

@@ -1,8 +1,8 @@
-// All that the page shows of a game. It's worked out here, where claims can cover it.
+// How things stand in the trial that's on show. It's worked out here, where claims can cover it.
 import ./box { Choice }
 import ./diary { Entry, diary_of, doubt_after, follows_inquiry, nibbles_in, same_past }
 import ./doubt { Doubt }
-import ./evidence { held_through }
+import ./evidence { Custody, custody_after, custody_in }
 import ./game { Game }
 import ./mood { Spirits, first_spirits, mood_at }
 import ./study { Study, envelope_is_never_swapped, replay, same_start }
@@ -18,8 +18,8 @@ pub data Situation {
   outcome: Entry?,
   // The plan of the trial that's on show.
   plan: Plan,
-  // While he has the raisin, the last trial for which he has it.
-  raisin_held_through: Int?,
+  // Every view that says or draws who has the raisin goes by this.
+  custody: Custody,
 }
 
 pub fn situation_in(current: Game) -> Situation {
@@ -38,12 +38,18 @@ pub fn situation_in(current: Game) -> Situation {
   }
 
   // The page is told that he has the raisin in just the trials that go without it.
-  claim (result.raisin_held_through is not none)
+  claim result.custody.is_held()
     == if current.stage == :revealed {
       result.entries[current.trial_number() - 1].is_raisin_held
     } else {
       result.entries.size < 28 and follows_inquiry(result.entries, result.entries.size)
     }
+
+  // He's seen to take it at just the inquiries that have another trial after them.
+  claim (result.custody is :taken(_) | :taken_again(_))
+    == (current.stage == :revealed
+      and current.choices.size < 28
+      and result.entries[current.trial_number() - 1].has_inquiry)
 
   claim never panics
 
@@ -58,18 +64,18 @@ pub fn situation_in(current: Game) -> Situation {
   }
 
   // A result shows the raisin where it was in that trial, and her call looks to the morning.
-  raisin_held_through: Int? = if current.stage == :revealed and outcome is some(entry) {
-    if entry.is_raisin_held { held_through(entries) else entry.number } else { none }
+  custody = if current.stage == :revealed and outcome is some(entry) {
+    custody_in(entry, entries)
   } else {
-    held_through(entries)
+    custody_after(entries)
   }
 
-  Situation { week, entries, spirits, doubt, outcome, plan, raisin_held_through }
+  Situation { week, entries, spirits, doubt, outcome, plan, custody }
 }
 
 // What a choice would get to eat while the envelope is sealed, which its hint offers.
 pub fn Situation.offer(self, choice: Choice) -> Meal {
-  meal_for(Trial { plan: @plan, choice }, mood_at(@spirits), @raisin_held_through is not none)
+  meal_for(Trial { plan: @plan, choice }, mood_at(@spirits), @custody.is_held())
 }
 
 // From the player's side: whatever you choose, you're judged by the plan that you were facing.

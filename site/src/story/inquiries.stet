@@ -1,5 +1,6 @@
 // What's said at an inquiry. `count` is how many there have been, with this one.
 import ../rules/diary { Entry }
+import ../rules/evidence { Custody }
 
 pub table accusation(count: Int) -> Str {
   1    => "“No honest rat is this obliging, Ms. Duarte. I shall need your notebook.”"
@@ -17,14 +18,18 @@ pub fn aftermath(entry: Entry) -> Text {
   "His doubt returns to 0, and she’s left {entry.mood().name}."
 }
 
-// `last_trial` is the last one for which he'll have the raisin.
-pub fn seizure(entry: Entry, last_trial: Int) -> Text {
-  // If he already has it, the result says for how long.
-  if entry.is_raisin_held { return "He’s taking the raisin as evidence all over again." }
-
-  "He’s taking the raisin as evidence, through trial {last_trial}."
+pub fn seizure(custody: Custody) -> Text? {
+  match custody {
+    :taken(last) => "He’s taking the raisin as evidence, through trial {last}."
+    // `whereabouts` gives the date.
+    :taken_again(_) => "He’s taking the raisin as evidence all over again."
+    :in_box | :held(_) => none
+  }
 }
 
-pub fn custody(last_trial: Int) -> Text {
-  "Professor Vetch has the raisin through trial {last_trial}."
+pub fn whereabouts(custody: Custody) -> Text? {
+  match custody {
+    :held(last) | :taken_again(last) => "Professor Vetch has the raisin through trial {last}."
+    :in_box | :taken(_) => none
+  }
 }

@@ -1,10 +1,9 @@
 // The sealed prediction, and what came of it.
 import ../play
 import ../rules/diary { Entry }
-import ../rules/evidence { held_through }
 import ../rules/study { trial_count, trials_a_day }
 import ../rules/trials { Plan }
-import ../story/inquiries { accusation, aftermath, custody, seizure }
+import ../story/inquiries { accusation, aftermath, seizure, whereabouts }
 import ./onward { Onward }
 import ./symbols { ChoiceIcon, TheoryTag }
 
@@ -26,9 +25,7 @@ pub view Envelope() {
       } else {
         <Briefing plan={play.plan} number={@number}/>
       }
-      if play.raisin_held_through is some(last_trial) {
-        <p class="custody">{custody(last_trial)}</p>
-      }
+      if whereabouts(play.custody) is some(words) { <p class="custody">{words}</p> }
     </div>
     if play.outcome is not none {
       <Onward>
@@ -75,9 +72,7 @@ view Outcome(entry: Entry) {
       <h3>"Professor Vetch holds an inquiry!"</h3>
       <p class="accusation">{accusation(play.inquiries)}</p>
       <p>{aftermath(entry)}</p>
-      if held_through(play.entries) is some(last_trial) {
-        <p class="seizure">{seizure(entry, last_trial)}</p>
-      }
+      if seizure(play.custody) is some(words) { <p class="seizure">{words}</p> }
     </div>
   }
 }

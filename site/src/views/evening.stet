@@ -7,7 +7,7 @@ import ../play
 import ../rules/days { Day }
 import ../rules/diary { hits_in }
 import ../story/calls { call_home }
-import ../story/inquiries { custody }
+import ../story/inquiries { whereabouts }
 import ./onward { Onward }
 
 pub view Evening() {
@@ -27,9 +27,7 @@ pub view Evening() {
       }
     </ol>
     <footer>
-      if play.raisin_held_through is some(last_trial) {
-        <p class="custody">{custody(last_trial)}</p>
-      }
+      if whereabouts(play.custody) is some(words) { <p class="custody">{words}</p> }
       <Onward>
         if Day.all.get(Int(@day) + 1) is some(tomorrow) {
           "Sleep until {tomorrow.title}"
