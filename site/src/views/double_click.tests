@@ -17,6 +17,16 @@ test "a double click drops one keepsake, and a click a second later drops the ne
   expect doubt_and_nest(tab) == ["0 of 8"]
 }
 
+test "a click in the next trial drops another keepsake, however soon it comes" {
+  tab = open_game([:nap; 14])
+  tab.click(css(".drop"))
+  tab.press("3")
+  tab.press("enter")
+  expect doubt_and_nest(tab) == ["3 of 8", "the professor’s button"]
+  tab.click(css(".drop"))
+  expect doubt_and_nest(tab) == ["0 of 8"]
+}
+
 test "a double click on the evening's button makes no choice in the morning" {
   tab = open_game(two_days, stage: :evening)
   tab.resize(1280, 800)

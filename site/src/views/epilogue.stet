@@ -6,7 +6,7 @@ import ../rules/diary { nibbles_in }
 import ../rules/paper { Finding, Paper, all_findings, is_adopted, is_worn_out }
 import ../story/article
 import ../story/fates
-import ./schemes { KeepsakeIcon }
+import ./symbols { KeepsakeIcon }
 
 pub view Epilogue(paper: Paper) {
   live nibbles = nibbles_in(play.entries)

@@ -3,28 +3,20 @@ import ../keys { drop_key }
 import ../play
 import ../rules/doubt { relief_per_keepsake }
 import ../rules/nest { dropped_before }
-import ./schemes { KeepsakeIcon }
-
-const double_click_ms = 500.0
+import ./double_click
+import ./symbols { KeepsakeIcon }
 
 pub view Nest() {
-  var last_click: (Int, F64)? = none
   live next = play.current.keepsake_to_drop()
   live label: Text = "Drop {@next?.keepsake else "a keepsake"}"
   live dropped = dropped_before(play.current.trial_number(), play.current.drops)
 
-  // The button stays in its place after a drop, so Stet lets all of a double click through. Some
-  // browsers count every tap as a first click, and a key's press counts as none.
-  fn press(event: PointerEvent) {
-    trial = play.current.trial_number()
-    is_repeat = if event.click_count == 1 and @last_click is some((last_trial, time)) {
-      last_trial == trial and event.time_stamp - time < double_click_ms
-    } else {
-      event.click_count > 1
-    }
+  // The button stays in its place after a drop, so a double click would drop two. A quick player
+  // may be in the next trial within half a second, and a click there is meant.
+  live clicks = double_click.detector(play.current.trial_number())
 
-    @last_click = (trial, event.time_stamp)
-    if not is_repeat { play.drop_keepsake() }
+  fn press(event: PointerEvent) {
+    if not @clicks.is_repeat(event) { play.drop_keepsake() }
   }
 
   <section class="hoard" aria-labelledby="nest-title">

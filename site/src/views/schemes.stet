@@ -1,8 +1,8 @@
 // Today's scheme, and the week with the keepsakes that have been won in it.
-import icons { Icon }
 import ../play
 import ../rules/days { Day }
 import ../story/occasions { occasion, scheme }
+import ./symbols { KeepsakeIcon }
 
 pub view Scheme() {
   live day = play.current.day()
@@ -33,16 +33,4 @@ pub view Week() {
       </li>
     }
   </ol>
-}
-
-pub view KeepsakeIcon(day: Day) {
-  match day {
-    :monday => <Icon name={icons.paperclip}/>
-    :tuesday => <Icon name={icons.eraser}/>
-    :wednesday => <Icon name={icons.circle_ellipsis}/>
-    :thursday => <Icon name={icons.volleyball}/>
-    :friday => <Icon name={icons.flag_triangle_right}/>
-    :saturday => <Icon name={icons.pencil}/>
-    :sunday => <Icon name={icons.star}/>
-  }
 }

@@ -1,6 +1,7 @@
-// The icons that stand for choices and theories all over the page.
+// The icons that stand for choices, keepsakes and theories all over the page.
 import icons { Icon }
 import ../rules/box { Choice }
+import ../rules/days { Day }
 import ../rules/theories { Theory }
 
 pub view ChoiceIcon(choice: Choice) {
@@ -9,6 +10,18 @@ pub view ChoiceIcon(choice: Choice) {
     :lever => <Icon name={icons.joystick}/>
     :nap => <Icon name={icons.moon}/>
     :visit => <Icon name={icons.hand_heart}/>
+  }
+}
+
+pub view KeepsakeIcon(day: Day) {
+  match day {
+    :monday => <Icon name={icons.paperclip}/>
+    :tuesday => <Icon name={icons.eraser}/>
+    :wednesday => <Icon name={icons.circle_ellipsis}/>
+    :thursday => <Icon name={icons.volleyball}/>
+    :friday => <Icon name={icons.flag_triangle_right}/>
+    :saturday => <Icon name={icons.pencil}/>
+    :sunday => <Icon name={icons.star}/>
   }
 }
 
